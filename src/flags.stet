@@ -1,0 +1,123 @@
+// Gathers the hits of many transmitters into a compact list of channel ranges.
+import ./prediction { Emission, Hit, Route, Tuning }
+import ./span { Span }
+
+// `source` is a position in the list of emissions that was given to `flag`.
+pub data Cause { source: Size, hit: Hit }
+pub data FlaggedRange { channels: Span, causes: List<Cause> }
+
+pub spec fn is_flagged(ranges: [FlaggedRange], channel: Int) -> Bool {
+  any range in ranges { range.channels.has(channel) }
+}
+
+pub spec fn is_spoiled(tuning: Tuning, emissions: [Emission], channel: Int) -> Bool {
+  any source in 0..emissions.size {
+    any route: Route { tuning.spoils(emissions[source], route, channel) }
+  }
+}
+
+spec fn is_hit(causes: [Cause], channel: Int) -> Bool {
+  any cause in causes { cause.hit.channels.has(channel) }
+}
+
+pub spec fn blames(causes: [Cause], source: Int, route: Route, channel: Int) -> Bool {
+  any cause in causes {
+    cause.source == source and cause.hit.route == route and cause.hit.channels.has(channel)
+  }
+}
+
+pub spec fn traces(ranges: [FlaggedRange], source: Int, route: Route, channel: Int) -> Bool {
+  any range in ranges { blames(range.causes, source, route, channel) }
+}
+
+// The ranges are in order, with at least one clean channel between any two.
+pub spec fn is_compact(ranges: [FlaggedRange]) -> Bool {
+  every i in 1..ranges.size { ranges[i - 1].channels.high + 1 < ranges[i].channels.low }
+}
+
+// A range has exactly the channels of its causes.
+pub spec fn FlaggedRange.is_explained(self) -> Bool {
+  every channel: Int {
+    @channels.has(channel) == any cause in @causes { cause.hit.channels.has(channel) }
+  }
+}
+
+pub fn flag(tuning: Tuning, emissions: [Emission]) -> List<FlaggedRange> {
+  // No spoiled channel is missed, and no clean one is flagged.
+  claim every channel: Int {
+    is_flagged(result, channel) == is_spoiled(tuning, emissions, channel)
+  }
+
+  // A transmitter is blamed for just the channels that it spoils, and by the right route.
+  claim every source: Int, route: Route, channel: Int {
+    traces(result, source, route, channel)
+      == (0 <= source < emissions.size and tuning.spoils(emissions[source], route, channel))
+  }
+
+  claim every range in result { range.is_explained() }
+  claim is_compact(result)
+
+  merge(causes_of(tuning, emissions))
+}
+
+fn causes_of(tuning: Tuning, emissions: [Emission]) -> List<Cause> {
+  claim every channel: Int {
+    is_hit(result, channel) == is_spoiled(tuning, emissions, channel)
+  }
+
+  claim every source: Int, route: Route, channel: Int {
+    blames(result, source, route, channel)
+      == (0 <= source < emissions.size and tuning.spoils(emissions[source], route, channel))
+  }
+
+  var causes = List<Cause>()
+  for at, emission in emissions {
+    invariant every source: Int, route: Route, channel: Int {
+      blames(causes, source, route, channel)
+        == (0 <= source < at and tuning.spoils(emissions[source], route, channel))
+    }
+
+    causes.append(tuning.predict(emission).map(hit => Cause { source: at, hit }))
+  }
+
+  causes
+}
+
+fn merge(causes: [Cause]) -> List<FlaggedRange> {
+  claim every channel: Int { is_flagged(result, channel) == is_hit(causes, channel) }
+  claim every source: Int, route: Route, channel: Int {
+    traces(result, source, route, channel) == blames(causes, source, route, channel)
+  }
+
+  claim every range in result { range.is_explained() }
+  claim is_compact(result)
+
+  in_order = causes.sorted_by(cause => cause.hit.channels.low)
+  var ranges = List<FlaggedRange>()
+  for at, cause in in_order {
+    invariant every other: Cause {
+      in_order[..at].has(other) == any range in ranges { range.causes.has(other) }
+    }
+
+    invariant every range in ranges { range.is_explained() }
+    invariant is_compact(ranges)
+    invariant if ranges.last() is some(last) {
+      every later in in_order[at..] { last.channels.low <= later.hit.channels.low }
+    }
+
+    add(edit ranges, cause)
+  }
+
+  ranges
+}
+
+// Adds a cause that starts no earlier than the last range does.
+fn add(edit ranges: List<FlaggedRange>, cause: Cause) {
+  channels = cause.hit.channels
+  if edit ranges.last() is some(last) and channels.low - 1 <= last.channels.high {
+    last.channels.high = max(last.channels.high, channels.high)
+    last.causes.push(cause)
+  } else {
+    ranges.push(FlaggedRange { channels, causes: [cause] })
+  }
+}
