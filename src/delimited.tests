@@ -1,0 +1,38 @@
+fn rows(text: Str) -> List<Text> {
+  var found = List<Text>()
+  each_row(text, ["site_id"], ["name"], row => {
+    found.push("{row.line}:{row.cell("site_id")}:{row.cell("name")}")
+  })
+
+  found
+}
+
+test "any of the usual separators" {
+  text = "site_id,name\n1,Hill\n".replace(",", each(",", ";", "\t", "|"))
+  expect rows(text) == ["2:1:Hill"]
+}
+
+test "columns are found in any order and case, and others are ignored" {
+  expect rows("\u{feff}Name,x,x, Site ID \r\nHill,,, 1 \r\n") == ["2:1:Hill"]
+  expect rows("site_id,x\n1,y\n") == ["2:1:"]
+}
+
+test "quotes and blank rows" {
+  expect rows("site_id,name\n\n,\n1, \"Hill, north\"\n2,12\" dish\n3,\"Big\" Hill")
+    == ["4:1:Hill, north", "5:2:12\" dish", "6:3:\"Big\" Hill"]
+}
+
+test "a table whose cells can't be told apart is refused" {
+  expect rows("") fails Malformed { message: "it's empty" }
+  expect rows("id,name\n") fails Malformed { message: "no column is named site_id" }
+  expect rows("site_id,name,NAME\n") fails Malformed { message: "two columns are named name" }
+  expect rows("site_id,name\n1,a\n2,b,c\n") fails Malformed {
+    message: "line 3: 3 cells, but the header has 2",
+  }
+
+  expect rows("site_id,name\n1,a\n2") fails Malformed {
+    message: "line 3: 1 cell, but the header has 2",
+  }
+
+  expect rows("site_id,name\n1,\"a\n2,b\n") fails Malformed { .. }
+}
