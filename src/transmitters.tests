@@ -1,0 +1,47 @@
+import time { Date }
+
+fn joined(row: Str) -> Transmitter {
+  day = Date.of(2027, 1, 8) else panic("that's a date")
+  all = join(
+    "license_id,site_id,frequency,frequency_unit,bandwidth,bandwidth_unit\n{row}\n",
+    licenses.parse("license_id,holder,status\nL0,Old,expired\nL1,Radio One,active\n", day),
+    sites.parse("site_id,name,latitude,longitude\nS0,Lost,,\nS1,Hill,50,10\n"),
+    Location { latitude: 49.0, longitude: 10.0 },
+  )
+
+  all[0]
+}
+
+test "a row is joined to its license and its site" {
+  expect joined(each("L1,S1,98.5,MHz,200,kHz", "L1,S1,0.0985 GHz,,200000 Hz,")) == Transmitter {
+    line: 2,
+    license_id: "L1",
+    holder: "Radio One",
+    site_id: "S1",
+    site_name: "Hill",
+    is_active: :known(true),
+    meters_away: :known(111_195),
+    emission: :known(Emission { center: 98_500_000, bandwidth: 200_000 }),
+    bandwidth_doubt: none,
+  }
+}
+
+test "a row that joins to nothing is kept, in doubt" {
+  expect joined("L9,S9,1,MHz,0,Hz")
+    is Transmitter { is_active: :unknown(:damage(_)), meters_away: :unknown(:damage(_)), .. }
+  expect joined(",,1,MHz,0,Hz")
+    is Transmitter { is_active: :unknown(:gap(_)), meters_away: :unknown(:gap(_)), .. }
+}
+
+test "a frequency that's missing or unreadable is in doubt" {
+  expect joined("L1,S1,,MHz,1,kHz").emission == :unknown(:gap("no frequency is given"))
+  expect joined("L1,S1,0,MHz,1,kHz").emission == :unknown(:gap("the frequency is 0"))
+  expect joined("L1,S1,98.5,,1,kHz").emission
+    == :unknown(:damage(`the frequency "98.5" has no unit`))
+}
+
+test "without a usable bandwidth, the carrier is still known" {
+  transmitter = joined(each("L1,S1,1,MHz,,", "L1,S1,1,MHz,200,", "L1,S1,1,MHz,2000001,Hz"))
+  expect transmitter.emission == :known(Emission { center: 1_000_000, bandwidth: 0 })
+  expect transmitter.bandwidth_doubt is not none
+}
