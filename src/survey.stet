@@ -1,0 +1,121 @@
+// Decides what becomes of each transmitter: it's flagged, left out, or listed for review.
+import ./fact { Doubt }
+import ./flags { FlaggedRange }
+import ./prediction { Emission, Route, Tuning }
+import ./span { Span }
+import ./transmitters { Transmitter }
+
+// A transmitter that's known to be active and near.
+pub data Source { transmitter: Transmitter, emission: Emission, meters_away: Int }
+
+// `channels` are those that the transmitter would spoil, as far as its signal is known.
+pub data Review { transmitter: Transmitter, channels: List<Span>, is_flagged: Bool }
+
+// The causes in `ranges` refer to `sources` by position.
+pub data Survey {
+  sources: List<Source>,
+  ranges: List<FlaggedRange>,
+  reviews: List<Review>,
+  inactive_count: Int,
+  too_far_count: Int,
+}
+
+type Verdict = inactive | too_far | in_doubt | kept(emission: Emission, meters_away: Int)
+
+fn judge(transmitter: Transmitter, radius_meters: Int) -> Verdict {
+  match (transmitter.is_active, transmitter.meters_away, transmitter.emission) {
+    (:known(false), _, _) => :inactive
+    (_, :known(meters), _) if meters > radius_meters => :too_far
+    (:known(true), :known(meters), :known(emission)) => :kept(emission, meters)
+    else => :in_doubt
+  }
+}
+
+pub spec fn is_ruled_out(transmitter: Transmitter, radius_meters: Int) -> Bool {
+  transmitter.is_active is :known(false)
+    or (transmitter.meters_away is :known(meters) and meters > radius_meters)
+}
+
+pub spec fn is_active_and_near(transmitter: Transmitter, radius_meters: Int) -> Bool {
+  transmitter.is_active is :known(true)
+    and transmitter.meters_away is :known(meters)
+    and meters <= radius_meters
+}
+
+pub spec fn has_unknowns(transmitter: Transmitter) -> Bool {
+  transmitter.meters_away is :unknown(_)
+    or transmitter.is_active is :unknown(_)
+    or transmitter.emission is :unknown(_)
+    or transmitter.bandwidth_doubt is not none
+}
+
+pub fn survey(register: [Transmitter], tuning: Tuning, radius_meters: Int) -> Survey {
+  // Whatever an active transmitter nearby spoils is flagged.
+  claim every transmitter in register {
+    if is_active_and_near(transmitter, radius_meters) and transmitter.emission is :known(emission) {
+      every route: Route, channel: Int {
+        if tuning.spoils(emission, route, channel) { flags.is_flagged(result.ranges, channel) }
+      }
+    }
+  }
+
+  // Nothing else is: each flag comes from a source, and each source is such a transmitter.
+  claim every channel: Int {
+    flags.is_flagged(result.ranges, channel)
+      == flags.is_spoiled(tuning, result.sources.map(source => source.emission), channel)
+  }
+
+  claim every source in result.sources {
+    register.has(source.transmitter)
+      and is_active_and_near(source.transmitter, radius_meters)
+      and source.transmitter.emission == :known(source.emission)
+  }
+
+  // A transmitter with no known location, or any other hole, is reviewed unless it's ruled out.
+  claim every transmitter in register {
+    if has_unknowns(transmitter) and not is_ruled_out(transmitter, radius_meters) {
+      any review in result.reviews { review.transmitter == transmitter }
+    }
+  }
+
+  claim flags.is_compact(result.ranges)
+
+  sources = register.filter_map(transmitter => source_of(transmitter, radius_meters))
+  Survey {
+    ranges: flags.flag(tuning, sources.map(source => source.emission)),
+    sources,
+    reviews: register.filter_map(transmitter => review_of(transmitter, tuning, radius_meters)),
+    inactive_count: register.count(transmitter => judge(transmitter, radius_meters) is :inactive),
+    too_far_count: register.count(transmitter => judge(transmitter, radius_meters) is :too_far),
+  }
+}
+
+fn source_of(transmitter: Transmitter, radius_meters: Int) -> Source? {
+  :kept(emission, meters_away) = judge(transmitter, radius_meters) else return none
+  Source { transmitter, emission, meters_away }
+}
+
+fn review_of(transmitter: Transmitter, tuning: Tuning, radius_meters: Int) -> Review? {
+  is_flagged = match judge(transmitter, radius_meters) {
+    :inactive | :too_far => return none
+    :kept(_, _) if transmitter.bandwidth_doubt is none => return none
+    :kept(_, _) => true
+    :in_doubt => false
+  }
+
+  channels = match transmitter.emission {
+    :known(emission) => flags.flag(tuning, [emission]).map(range => range.channels)
+    :unknown(_) => List<Span>()
+  }
+
+  Review { transmitter, channels, is_flagged }
+}
+
+pub fn Review.doubts(self) -> List<Doubt> {
+  var doubts = List<Doubt>()
+  if @transmitter.meters_away is :unknown(doubt) { doubts.push(doubt) }
+  if @transmitter.is_active is :unknown(doubt) { doubts.push(doubt) }
+  if @transmitter.emission is :unknown(doubt) { doubts.push(doubt) }
+  if @transmitter.bandwidth_doubt is some(doubt) { doubts.push(doubt) }
+  doubts
+}
