@@ -1,8 +1,6 @@
 // Reads a table whose first row names its columns. Commas, semicolons, tabs or bars divide it.
 import csv
-
-// The table can't be read at all, as opposed to one of its cells.
-pub data Malformed { message: Text }
+import ./input { Unusable }
 
 pub type Row { pub readonly line: Int, cells: [Text], columns: read Map<Text, Size> }
 
@@ -16,7 +14,7 @@ pub fn each_row(text: Str, required: [Str], optional: [Str], handle: fn(Row)) {
   leniency = csv.Leniency { quotes: :allow_stray, trim_around_quotes: true, allow_lone_cr: true }
   repaired = csv.repair(text, separator, leniency)
   var reader = csv.reader(repaired, separator)
-  if not advance(edit reader) { fail Malformed { message: "it's empty" } }
+  if not advance(edit reader) { fail Unusable { message: "it's empty" } }
 
   width = reader.row.size
   columns = find_columns(reader.row, required, optional)
@@ -26,7 +24,7 @@ pub fn each_row(text: Str, required: [Str], optional: [Str], handle: fn(Row)) {
     // A row of another length may have its cells under the wrong names.
     if reader.row.size != width {
       found = reader.row.size.with_noun("cell", "cells")
-      fail Malformed { message: "line {reader.line}: {found}, but the header has {width}" }
+      fail Unusable { message: "line {reader.line}: {found}, but the header has {width}" }
     }
 
     handle(Row { line: reader.line, cells: reader.row, columns })
@@ -34,7 +32,7 @@ pub fn each_row(text: Str, required: [Str], optional: [Str], handle: fn(Row)) {
 }
 
 fn advance(edit reader: csv.Reader) -> Bool {
-  reader.next() catch e { fail Malformed { message: "{e}" } }
+  reader.next() catch e { fail Unusable { message: "{e}" } }
 }
 
 fn find_columns(header: [Text], required: [Str], optional: [Str]) -> Map<Text, Size> {
@@ -42,12 +40,12 @@ fn find_columns(header: [Text], required: [Str], optional: [Str]) -> Map<Text, S
   for position, heading in header {
     name = heading.trim().lower_ascii().replace(" ", "_")
     if not required.has(name) and not optional.has(name) { continue }
-    if columns.has(name) { fail Malformed { message: "two columns are named {name}" } }
+    if columns.has(name) { fail Unusable { message: "two columns are named {name}" } }
     columns[name] = position
   }
 
   if required.first_where(name => not columns.has(name)) is some(missing) {
-    fail Malformed { message: "no column is named {missing}" }
+    fail Unusable { message: "no column is named {missing}" }
   }
 
   columns

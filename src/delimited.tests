@@ -23,16 +23,16 @@ test "quotes and blank rows" {
 }
 
 test "a table whose cells can't be told apart is refused" {
-  expect rows("") fails Malformed { message: "it's empty" }
-  expect rows("id,name\n") fails Malformed { message: "no column is named site_id" }
-  expect rows("site_id,name,NAME\n") fails Malformed { message: "two columns are named name" }
-  expect rows("site_id,name\n1,a\n2,b,c\n") fails Malformed {
+  expect rows("") fails Unusable { message: "it's empty" }
+  expect rows("id,name\n") fails Unusable { message: "no column is named site_id" }
+  expect rows("site_id,name,NAME\n") fails Unusable { message: "two columns are named name" }
+  expect rows("site_id,name\n1,a\n2,b,c\n") fails Unusable {
     message: "line 3: 3 cells, but the header has 2",
   }
 
-  expect rows("site_id,name\n1,a\n2") fails Malformed {
+  expect rows("site_id,name\n1,a\n2") fails Unusable {
     message: "line 3: 1 cell, but the header has 2",
   }
 
-  expect rows("site_id,name\n1,\"a\n2,b\n") fails Malformed { .. }
+  expect rows("site_id,name\n1,\"a\n2,b\n") fails Unusable { .. }
 }

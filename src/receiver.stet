@@ -3,12 +3,12 @@ import json { Json }
 import ./band { Alignment, Band, Order }
 import ./folding { Width }
 import ./hertz { Hertz }
+import ./input { Unusable }
 import ./location { Latitude, Location, Longitude }
 import ./prediction { Harmonic, Tuning }
 import ./span { Span }
 
 pub data Receiver { location: Location, radius_meters: Int, tuning: Tuning }
-pub data Invalid { message: Text }
 
 type Kilometers = Decimal(3)
 
@@ -31,7 +31,7 @@ Description is Json
 
 pub fn parse(text: Str) -> Receiver {
   // A misspelled setting would change the flags without a word, so unknown names are refused.
-  description = json.decode_strict<Description>(text) catch e { fail Invalid { message: "{e}" } }
+  description = json.decode_strict<Description>(text) catch e { fail Unusable { message: "{e}" } }
   radius_meters = description.radius_km.units
   if radius_meters < 0 { fail invalid("radius_km", "can't be negative") }
 
@@ -82,4 +82,4 @@ fn frequency(name: Str, text: Str) -> Hertz {
   hertz.parse(text) catch problem { fail invalid(name, problem.message) }
 }
 
-fn invalid(name: Str, reason: Str) -> Invalid { Invalid { message: "\"{name}\": {reason}" } }
+fn invalid(name: Str, reason: Str) -> Unusable { Unusable { message: "\"{name}\": {reason}" } }

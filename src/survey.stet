@@ -1,6 +1,6 @@
 // Decides what becomes of each transmitter: it's flagged, left out, or listed for review.
 import ./fact { Doubt }
-import ./flags { FlaggedRange }
+import ./flags { Cause, FlaggedRange }
 import ./prediction { Emission, Route, Tuning }
 import ./span { Span }
 import ./transmitters { Transmitter }
@@ -119,3 +119,18 @@ pub fn Review.doubts(self) -> List<Doubt> {
   if @transmitter.bandwidth_doubt is some(doubt) { doubts.push(doubt) }
   doubts
 }
+
+// A register gives no common measure of strength, so the likeliest source is taken to be the one
+// with the lowest harmonic, then a direct one before a folded one, and then the nearest.
+pub fn Survey.likeliest_first(self, range: FlaggedRange) -> List<Cause> {
+  range.causes.sorted_by(cause => {
+    route = cause.hit.route
+    (route.harmonic, route.is_folded, @sources[cause.source].meters_away, cause.source)
+  })
+}
+
+pub fn Survey.flagged_count(self) -> Int {
+  @ranges.sum(range => range.channels.high - range.channels.low + 1)
+}
+
+pub fn Survey.in_doubt_count(self) -> Int { @reviews.count(review => not review.is_flagged) }
