@@ -4,10 +4,11 @@ import io
 import system
 import time { Date }
 import ./input { Unusable }
+import ./json_report
 import ./licenses
 import ./receiver { Receiver }
 import ./sites
-import ./survey { Survey }
+import ./survey
 import ./text_report
 import ./transmitters { Transmitter }
 
@@ -18,12 +19,14 @@ data Options {
   licenses: cli.File,        // the table of licenses
   frequencies: cli.File,     // the table of frequencies
   date: Date?,               // the day of the observation (default: today, in UTC)
+  format: Format = :text,    // how to write the report
   sources: SourceCount = 5,  // how many sources to name for each range
 }
 
+type Format = text | json | ranges
 type SourceCount = Int where it >= 1
 
-Options is cli.Cli
+Options is cli.Cli { format as "--format" }
 
 // The report is whole, but some transmitters are in doubt because their rows are damaged.
 const exit_damaged: u8 = 1
@@ -50,9 +53,19 @@ fn run(options: Options) -> u8 {
   register = load_register(options, telescope, day)
   found = survey.survey(register, telescope.tuning, telescope.radius_meters)
 
-  report = text_report.write(found, telescope.tuning.band, day, options.sources)
+  report = match options.format {
+    :text => text_report.write(found, telescope.tuning.band, day, options.sources)
+    :json => json_report.write(found, telescope.tuning.band, day, options.sources)
+    :ranges => text_report.write_ranges(found)
+  }
+
   io.with_stdout(print => print(report)) catch e {
     return complain(exit_output_lost, "the report is incomplete: {e}")
+  }
+
+  // The bare ranges have no room for the list for review, which mustn't be lost.
+  if options.format == :ranges and not found.reviews.is_empty() {
+    io.print_error(text_report.write_reviews(found).trim_end())
   }
 
   damaged = found.reviews.count(review => review.doubts().any(doubt => doubt is :damage(_)))

@@ -34,6 +34,45 @@ test "the example" with scenarios {
   })
 }
 
+test "the bare ranges, with the list for review on standard error" with scenarios {
+  with_example(() => {
+    expect run_command("{dated} --format ranges") == CommandResult {
+      stdout: "19,57,166-171,393-399\n",
+      stderr: """
+        For review:
+          line 8, 462.55 MHz, license L2 (Ridge Taxis), site S4 (Quarry)
+            the site has no coordinates
+            not flagged, but would spoil 62
+
+        """,
+    }
+
+    write_frequencies([])
+    expect run_command("{dated} --format ranges") == CommandResult { stdout: "\n" }
+  })
+}
+
+test "the report in JSON" with scenarios {
+  expected = `
+    {"date":"2027-01-08","channel_count":400,"flagged_count":7,
+    "transmitters":{"kept":1,"inactive":2,"too_far":0,"in_doubt":1},
+    "ranges":[{"channels":{"first":393,"last":399},"low_hz":793000000,"high_hz":800000000,
+    "source_count":2,"sources":[{"channels":{"first":396,"last":399},"harmonic":1,"folded":false,
+    "transmitter":{"line":2,"license_id":"L3","holder":"Lake Mobile","site_id":"S2",
+    "site_name":"Lake Tower","frequency_hz":801500000,"bandwidth_hz":10000000,
+    "distance_m":55598}}]}],
+    "review":[{"transmitter":{"line":3,"license_id":"L2","holder":"Ridge Taxis","site_id":"S4",
+    "site_name":"Quarry","frequency_hz":462550000},
+    "reasons":["the site has no coordinates","no bandwidth is given"],"flagged":false,
+    "channels":[{"first":62,"last":62}]}]}
+    `
+  with_example(() => {
+    write_frequencies(["L3,S2,801.5 MHz,10 MHz", "L2,S4,462.55 MHz,", "L4,S1,,", "L4,S2,,"])
+    expect run_command("{dated} --format json --sources 1")
+      == CommandResult { stdout: expected.replace("\n", "") + "\n" }
+  })
+}
+
 test "the date decides which licenses are active, and is today unless it's given" with scenarios {
   with_example(() => {
     expect run_command("{inputs} --date 2019-12-31").stdout.contains("Old Paging")

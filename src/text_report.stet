@@ -16,7 +16,13 @@ pub fn write(found: Survey, band: Band, day: Date, max_sources: Int) -> Text {
   report.add("Transmitters: {found.sources.size} kept, {found.inactive_count} inactive, ")
   report.add("{found.too_far_count} too far, {found.in_doubt_count()} in doubt.\n")
   for range in found.ranges { report.add(describe_range(found, range, band, max_sources)) }
-  report + describe_reviews(found.reviews)
+  if not found.reviews.is_empty() { report.add("\n{write_reviews(found)}") }
+  report
+}
+
+// The ranges alone, on one line.
+pub fn write_ranges(found: Survey) -> Text {
+  "{channel_list(found.ranges.map(range => range.channels))}\n"
 }
 
 // Writes channels as in "3-7,12".
@@ -64,11 +70,9 @@ fn named(kind: Str, id: Str, name: Str) -> Text? {
   if name.is_empty() { "{kind} {id}" } else { "{kind} {id} ({name})" }
 }
 
-fn describe_reviews(reviews: [Review]) -> Text {
-  if reviews.is_empty() { return "" }
-
-  var text = "\nFor review:\n"
-  for review in reviews {
+pub fn write_reviews(found: Survey) -> Text {
+  var text = "For review:\n"
+  for review in found.reviews {
     text.add("  {describe_transmitter(review.transmitter)}\n")
     for doubt in review.doubts() { text.add("    {printable(doubt.reason())}\n") }
     text.add("    {describe_effect(review)}\n")
