@@ -1,0 +1,42 @@
+#!/bin/sh
+# Runs the built program, $PROGRAM, on a register of 300,000 transmitters. Set ROWS for more.
+set -eu
+rows=${ROWS:-300000}
+
+cat > receiver.json <<'END'
+{"latitude": 10, "longitude": 10, "radius_km": 50, "band_start": "0 Hz",
+ "sample_rate": "20 GHz", "channels": 10000000, "harmonics": 3}
+END
+
+# Of every four transmitters, one is kept, one is far, one has no location and one is inactive.
+awk -v rows="$rows" 'BEGIN {
+  print "site_id,latitude,longitude" > "sites.csv"
+  print "license_id,status" > "licenses.csv"
+  print "license_id,site_id,frequency,bandwidth" > "frequencies.csv"
+  for (i = 0; i < rows; i++) {
+    print "S" i "," (i % 4 == 1 ? "20,20" : i % 4 == 2 ? "," : "10.1,10") > "sites.csv"
+    print "L" i "," (i % 4 == 3 ? "expired" : "active") > "licenses.csv"
+    print "L" i ",S" i "," i ".25 kHz,10 Hz" > "frequencies.csv"
+  }
+}'
+
+flag() {
+  "$PROGRAM" --receiver receiver.json --sites sites.csv --licenses licenses.csv \
+    --frequencies frequencies.csv "$@"
+}
+
+# Channels are 1 kHz wide, so the harmonics of i.25 kHz are in channels i, 2i and 3i. Every i that's
+# kept is a multiple of 4, so no two of those channels adjoin.
+awk -v rows="$rows" 'BEGIN { for (i = 0; i < rows; i += 4) print i "\n" 2 * i "\n" 3 * i }' |
+  sort -nu > expected
+flag --format ranges > ranges 2> review
+tr , '\n' < ranges | cmp expected -
+
+quarter=$((rows / 4))
+[ "$(grep -c 'no coordinates' review)" = "$quarter" ]
+
+flag > report
+grep -q "^Transmitters: $quarter kept, $quarter inactive, $quarter too far, $quarter in doubt" report
+
+flag --format json > report.json
+grep -q "\"flagged_count\":$(grep -c . expected)," report.json
