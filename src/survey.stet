@@ -71,6 +71,14 @@ pub fn survey(register: [Transmitter], tuning: Tuning, radius_meters: Int) -> Su
       and source.transmitter.emission == :known(source.emission)
   }
 
+  // A range's causes point at the right sources.
+  claim every at, source in result.sources {
+    every route: Route, channel: Int {
+      flags.traces(result.ranges, at, route, channel)
+        == tuning.spoils(source.emission, route, channel)
+    }
+  }
+
   // A transmitter with no known location, or any other hole, is reviewed unless it's ruled out.
   claim every transmitter in register {
     if has_unknowns(transmitter) and not is_ruled_out(transmitter, radius_meters) {
@@ -78,6 +86,7 @@ pub fn survey(register: [Transmitter], tuning: Tuning, radius_meters: Int) -> Su
     }
   }
 
+  claim every range in result.ranges { range.is_explained() }
   claim flags.is_compact(result.ranges)
 
   sources = register.filter_map(transmitter => source_of(transmitter, radius_meters))
