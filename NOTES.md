@@ -19,3 +19,38 @@
    with no known location is listed for review.
 5. A frequency is never rounded or guessed. It's the same whole number of hertz in any unit.
 6. The list is compact. Its ranges are in order, and no two overlap or adjoin.
+
+## Other rules
+Licenses
+- These statuses are in force, in any case: active, A, current, granted, issued. These aren't:
+  canceled, cancelled, C, terminated, T, inactive, revoked, surrendered, suspended.
+- A license is inactive outside its term, which includes its first and last days. One whose status
+  is expired or E is active during its term if it has an expiry date, so that an old observation can
+  be flagged.
+- Any other status, an unreadable date, or a term that ends before it starts puts a license in doubt.
+- A license with several rows is active if any row is, and otherwise in doubt if any row is.
+
+Sites
+- A location isn't known if the site isn't given or isn't in its table, if a coordinate is blank or
+  invalid, if both are 0, or if the site is listed twice in different places.
+- Distance is along a sphere, to the nearest meter, and can be 0.6% off the true one. A transmitter
+  exactly at the radius is near enough.
+
+Frequencies
+- A frequency that's blank or 0, has no unit, has a comma or an exponent, isn't whole hertz or is
+  above 1000 THz is in doubt. Units ignore case, so mHz is megahertz.
+- If only the bandwidth is unusable, the bare carrier is flagged and the transmitter is reviewed too.
+- Harmonic n has n times the bandwidth. A signal's edge that falls on half a hertz moves outward.
+- The sample rate is an even number of hertz, and a channel is at least 1 Hz wide, though its width
+  needn't be whole. A range's printed frequencies are rounded outward.
+- Centered channels end half a channel short of the band's far edge, and what lands past them flags
+  nothing.
+
+The report
+- A transmitter in doubt is reviewed and not flagged, even if it would spoil no channel.
+- A blank cell, a site at 0, 0 or a frequency of 0 leaves the exit code at 0. Any other reason for
+  review makes it 1.
+- Sources are ordered by lowest harmonic, then direct before folded, then nearest. Power isn't used.
+  A transmitter that reaches a range in two ways is named, and counted, twice.
+- Ids are compared exactly, apart from spaces around them. A row with the wrong number of cells
+  stops the run, as does an unknown setting or a passband that misses the band.
