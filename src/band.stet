@@ -49,6 +49,8 @@ pub fn Band.channels_hearing(self, signal: Span) -> Span? {
     }
   } by {
     spec image = @shared_image(channel, images)
+
+    // This image is in the channel, and `fold` claims that some tone of the signal lands on it.
     prove images.has(image) and @overlaps(channel, image, image)
     prove every offset in offsets.low..=offsets.high {
       if folding.alias(offset, @width) == image {

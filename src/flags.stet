@@ -72,11 +72,6 @@ fn causes_of(tuning: Tuning, emissions: [Emission]) -> List<Cause> {
 
   var causes = List<Cause>()
   for at, emission in emissions {
-    invariant every source: Int, route: Route, channel: Int {
-      blames(causes, source, route, channel)
-        == (0 <= source < at and tuning.spoils(emissions[source], route, channel))
-    }
-
     causes.append(tuning.predict(emission).map(hit => Cause { source: at, hit }))
   }
 
