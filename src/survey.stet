@@ -49,6 +49,31 @@ pub spec fn has_unknowns(transmitter: Transmitter) -> Bool {
     or transmitter.bandwidth_doubt is not none
 }
 
+pub spec fn is_kept(transmitter: Transmitter, radius_meters: Int) -> Bool {
+  is_active_and_near(transmitter, radius_meters) and transmitter.emission is :known(_)
+}
+
+pub spec fn needs_review(transmitter: Transmitter, radius_meters: Int) -> Bool {
+  has_unknowns(transmitter) and not is_ruled_out(transmitter, radius_meters)
+}
+
+pub spec fn is_in_doubt(transmitter: Transmitter, radius_meters: Int) -> Bool {
+  needs_review(transmitter, radius_meters) and not is_kept(transmitter, radius_meters)
+}
+
+pub spec fn would_spoil(transmitter: Transmitter, tuning: Tuning, channel: Int) -> Bool {
+  transmitter.emission is :known(emission)
+    and any route: Route { tuning.spoils(emission, route, channel) }
+}
+
+// A review lists just the channels that its transmitter would spoil, as compact ranges.
+pub spec fn Review.has_right_channels(self, tuning: Tuning) -> Bool {
+  (every i in 1..@channels.size { @channels[i - 1].high + 1 < @channels[i].low })
+    and every channel: Int {
+      (any span in @channels { span.has(channel) }) == would_spoil(@transmitter, tuning, channel)
+    }
+}
+
 pub fn survey(register: [Transmitter], tuning: Tuning, radius_meters: Int) -> Survey {
   // Whatever an active transmitter nearby spoils is flagged.
   claim every transmitter in register {
@@ -69,7 +94,12 @@ pub fn survey(register: [Transmitter], tuning: Tuning, radius_meters: Int) -> Su
     register.has(source.transmitter)
       and is_active_and_near(source.transmitter, radius_meters)
       and source.transmitter.emission == :known(source.emission)
+      and source.transmitter.meters_away == :known(source.meters_away)
   }
+
+  // Each of them is a source once, in the register's order.
+  claim result.sources.map(source => source.transmitter)
+    == register.filter(transmitter => is_kept(transmitter, radius_meters))
 
   // A range's causes point at the right sources.
   claim every at, source in result.sources {
@@ -85,6 +115,36 @@ pub fn survey(register: [Transmitter], tuning: Tuning, radius_meters: Int) -> Su
       any review in result.reviews { review.transmitter == transmitter }
     }
   }
+
+  // Nobody else is reviewed, and nobody twice.
+  claim result.reviews.map(review => review.transmitter)
+    == register.filter(transmitter => needs_review(transmitter, radius_meters))
+
+  claim every review in result.reviews {
+    review.has_right_channels(tuning)
+      and review.is_flagged == is_kept(review.transmitter, radius_meters)
+  }
+
+  // Nobody who trusts a review's mark is left with a spoiled channel.
+  claim every review in result.reviews {
+    every channel: Int {
+      if review.is_flagged and any span in review.channels { span.has(channel) } {
+        flags.is_flagged(result.ranges, channel)
+      }
+    }
+  }
+
+  // One that's both inactive and too far counts as inactive.
+  claim result.inactive_count == register.count(each => each.is_active is :known(false))
+  claim result.too_far_count == register.count(each => {
+    is_ruled_out(each, radius_meters) and each.is_active is not :known(false)
+  })
+
+  claim result.in_doubt_count() == register.count(each => is_in_doubt(each, radius_meters))
+
+  // No transmitter vanishes, and none is counted twice.
+  claim register.size
+    == result.sources.size + result.inactive_count + result.too_far_count + result.in_doubt_count()
 
   claim every range in result.ranges { range.is_explained() }
   claim flags.is_compact(result.ranges)
@@ -105,6 +165,13 @@ fn source_of(transmitter: Transmitter, radius_meters: Int) -> Source? {
 }
 
 fn review_of(transmitter: Transmitter, tuning: Tuning, radius_meters: Int) -> Review? {
+  claim (result is not none) == needs_review(transmitter, radius_meters)
+  claim if result is some(review) {
+    review.transmitter == transmitter
+      and review.has_right_channels(tuning)
+      and review.is_flagged == is_kept(transmitter, radius_meters)
+  }
+
   is_flagged = match judge(transmitter, radius_meters) {
     :inactive | :too_far => return none
     :kept(_, _) if transmitter.bandwidth_doubt is none => return none
