@@ -20,17 +20,29 @@ pub fn Band.frequencies(self) -> Span { Span { low: @start, high: @start + @widt
 
 // Whether a tone, once it's sampled, falls in this channel or on one of its edges.
 pub spec fn Band.hears(self, channel: Int, tone: Int) -> Bool {
-  offset = if @order == :ascending { tone - @start } else { @start + @width - tone }
-  image = folding.alias(offset, @width)
+  image = folding.alias(@offset_of(tone), @width)
   0 <= channel < @channel_count and @overlaps(channel, image, image)
+}
+
+spec fn Band.offset_of(self, tone: Int) -> Int {
+  if @order == :ascending { tone - @start } else { @start + @width - tone }
 }
 
 // Whether any part of a channel is between these offsets. Both sides are multiplied by twice the
 // number of channels, to keep the channel's edges whole.
 spec fn Band.overlaps(self, channel: Int, low: Int, high: Int) -> Bool {
-  near_edge = (2 * channel - @alignment.half_channels_back) * @width
-  far_edge = near_edge + 2 * @width
-  near_edge <= high * 2 * @channel_count and low * 2 * @channel_count <= far_edge
+  @near_edge(channel) <= @scaled(high) and @scaled(low) <= @near_edge(channel + 1)
+}
+
+spec fn Band.scaled(self, offset: Int) -> Int { offset * 2 * @channel_count }
+
+// A channel's scaled edge, on channel 0's side. It doesn't use Alignment's column, which the code
+// does, so that a slip in that table can't change both.
+spec fn Band.near_edge(self, channel: Int) -> Int {
+  match @alignment {
+    :edge => 2 * channel * @width
+    :center => (2 * channel - 1) * @width
+  }
 }
 
 // Returns the channels that a signal spoils. With centered channels there may be none, since the
@@ -71,8 +83,7 @@ spec fn Band.shared_image(self, channel: Int, images: Span) -> Int {
     images.low <= result <= images.high and @overlaps(channel, result, result)
   }
 
-  near_edge = (2 * channel - @alignment.half_channels_back) * @width
-  max(images.low, near_edge.ceil_div(2 * @channel_count))
+  max(images.low, @near_edge(channel).ceil_div(2 * @channel_count))
 }
 
 // Measures a signal from the band's edge at channel 0.
@@ -104,6 +115,21 @@ fn Band.channels_overlapping(self, offsets: Span) -> Span? {
 // Returns the part of the band that these channels cover, rounded outward to whole hertz.
 pub fn Band.frequencies_of(self, channels: Span) -> Span {
   require 0 <= channels.low, channels.high < @channel_count
+  claim never panics
+  claim @start <= result.low and result.high <= @start + @width
+
+  // Each end is the nearest whole hertz that leaves none of the channels out.
+  spec near_offset = min(@offset_of(result.low), @offset_of(result.high))
+  spec far_offset = max(@offset_of(result.low), @offset_of(result.high))
+  claim @scaled(near_offset) <= max(@near_edge(channels.low), 0) < @scaled(near_offset + 1)
+  claim @scaled(far_offset - 1) < @near_edge(channels.high + 1) <= @scaled(far_offset)
+
+  // Whoever avoids these frequencies avoids every tone in the band that these channels hear.
+  claim every channel in channels.low..=channels.high {
+    every tone in @start..=(@start + @width) {
+      if @hears(channel, tone) { result.has(tone) }
+    }
+  }
 
   // The half of a centered channel 0 that's outside the band only mirrors its other half.
   near_edge = max(2 * channels.low - @alignment.half_channels_back, 0)
