@@ -1,4 +1,5 @@
 // Frequencies as exact whole hertz, and how they're written. No float is used, so nothing rounds.
+part proofs/hertz
 
 // The bound is far above radio, and lets a high harmonic fit in an Int.
 pub type Hertz = Int where 0 <= it <= 1_000_000_000_000_000
@@ -23,18 +24,64 @@ pub table Problem   | message: Str {
 
 const letters = ascii_set_where(c => c is 'a'..='z' | 'A'..='Z')
 
-fn unit_named(name: Str) -> Unit? {
-  if name.is_empty() { return none }
-  Unit.from_name(name.lower_ascii()) else fail Problem.unknown_unit
+// What a written frequency means: a plain decimal number, times its unit, is exactly `frequency`.
+// The unit follows the number or is in its own column. If both give one, they have to agree.
+pub spec fn denotes(text: [u8], unit_column: [u8], frequency: Int) -> Bool {
+  unit_start = text.find_where(c => c is 'a'..='z' | 'A'..='Z') else text.size
+  number = text[..unit_start].trim()
+  own_name = text[unit_start..].trim().lower_ascii()
+  column_name = unit_column.trim().lower_ascii()
+  (own_name == "" or column_name == "" or own_name == column_name)
+    and hertz_per(if own_name == "" { column_name } else { own_name }) is some(unit)
+    and is_decimal(number)
+    and frequency * denominator(number) == numerator(number) * unit
 }
 
-fn is_digits(text: Str) -> Bool { text.bytes.all(byte => byte.is_digit()) }
+spec fn hertz_per(name: [u8]) -> Int? {
+  if name == "hz" { return 1 }
+  if name == "khz" { return 1000 }
+  if name == "mhz" { return 1_000_000 }
+  if name == "ghz" { return 1_000_000_000 }
+  if name == "thz" { return 1_000_000_000_000 }
+  none
+}
+
+spec fn are_digits(text: [u8]) -> Bool {
+  every c in text { '0' <= c <= '9' }
+}
+
+spec fn without_point(number: [u8]) -> [u8] {
+  if number.find('.') is some(point) { number[..point] + number[point + 1..] } else { number }
+}
+
+// A decimal is one or more digits with at most one point, and stands for a fraction: 98.5 is
+// 985/10.
+spec fn is_decimal(number: [u8]) -> Bool {
+  without_point(number).size > 0 and are_digits(without_point(number))
+}
+
+spec fn numerator(number: [u8]) -> Int { value_of_digits(without_point(number), 10) }
+
+spec fn denominator(number: [u8]) -> Int {
+  if number.find('.') is some(point) { Int(10).power(number.size - point - 1) } else { 1 }
+}
 
 // Reads a frequency such as "98.5 MHz". A table may give the unit in a column of its own instead.
 pub fn parse(text: Str, unit_column: Str = "") -> Hertz {
+  // Nothing is rounded or guessed, and whatever is a whole number of hertz in range is accepted.
+  claim if succeeds { denotes(text, unit_column, result) }
+  claim every frequency: Hertz {
+    if denotes(text, unit_column, frequency) { succeeds and result == frequency }
+  }
+
   unit_start = text.find_in(letters) else text.size
   (whole, after_point) = text[..unit_start].trim().cut('.')
   fraction = after_point else ""
+  spec number = text[..unit_start].trim()
+  prove unit_start == (text.bytes.find_where(c => c is 'a'..='z' | 'A'..='Z') else text.size)
+  prove without_point(number) == whole.bytes + fraction.bytes
+  prove denominator(number) == Int(10).power(fraction.size)
+  prove are_digits(without_point(number)) == (are_digits(whole) and are_digits(fraction))
   if whole.size + fraction.size == 0 or not is_digits(whole) or not is_digits(fraction) {
     fail Problem.not_a_number
   }
@@ -44,10 +91,55 @@ pub fn parse(text: Str, unit_column: Str = "") -> Hertz {
   unit = own_unit else column_unit else fail Problem.no_unit
   if column_unit is some(other) and other != unit { fail Problem.conflicting_units }
 
-  padded = fraction.pad_end(unit.places, '0')
-  if padded.bytes[unit.places..].any(digit => digit != '0') { fail Problem.not_whole }
-  number = "0{whole}{padded[..unit.places]}".to_int() else fail Problem.too_high
+  move_point(whole, fraction, unit.places)
+}
+
+fn unit_named(name: Str) -> Unit? {
+  claim succeeds == (name.is_empty() or hertz_per(name.lower_ascii()) is not none)
+  claim if succeeds { (result is none) == name.is_empty() }
+  claim if succeeds and result is some(unit) {
+    name.lower_ascii() == unit.name and hertz_per(unit.name) == Int(10).power(unit.places)
+  }
+
+  if name.is_empty() { return none }
+  Unit.from_name(name.lower_ascii()) else fail Problem.unknown_unit
+}
+
+fn is_digits(text: Str) -> Bool { text.bytes.all(byte => byte.is_digit()) }
+
+// Multiplies the number `whole`.`fraction` by 10 to the power of `places`.
+fn move_point(whole: Str, fraction: Str, places: Size) -> Hertz {
+  proved require are_digits(whole), are_digits(fraction)
+  claim if succeeds { is_moved(whole, fraction, places, result) }
+  claim every frequency: Hertz {
+    if is_moved(whole, fraction, places, frequency) { succeeds and result == frequency }
+  }
+
+  padded = fraction.pad_end(places, '0')
+  proof digits_are_chars(fraction)
+  prove padded == fraction.bytes + repeated_byte('0', places - fraction.size)
+  prove are_digits(padded)
+  prove every frequency: Hertz {
+    is_moved(whole, fraction, places, frequency)
+      == (are_zeros(padded.bytes[places..])
+        and frequency == value_of_digits(whole.bytes + padded.bytes[..places], 10))
+  } by {
+    moving_is_exact(whole, fraction, places, frequency)
+  }
+
+  if padded.bytes[places..].any(digit => digit != '0') { fail Problem.not_whole }
+  digits = "0{whole}{padded[..places]}"
+  prove digits.bytes == "0".bytes + (whole.bytes + padded.bytes[..places])
+  prove are_digits(digits)
+  proof value_of_joined("0", whole.bytes + padded.bytes[..places])
+  prove parsed_int(digits) == value_of_digits(whole.bytes + padded.bytes[..places], 10)
+  number = digits.to_int() else fail Problem.too_high
   Hertz.of(number) else fail Problem.too_high
+}
+
+spec fn is_moved(whole: [u8], fraction: [u8], places: Int, moved: Int) -> Bool {
+  moved * Int(10).power(fraction.size)
+    == value_of_digits(whole + fraction, 10) * Int(10).power(places)
 }
 
 // Writes a frequency in megahertz, with as many places as it takes to be exact, and no unit.
