@@ -145,6 +145,23 @@ spec fn is_moved(whole: [u8], fraction: [u8], places: Int, moved: Int) -> Bool {
 // Writes a frequency in megahertz, with as many places as it takes to be exact, and no unit.
 pub fn in_megahertz(frequency: Int) -> Text {
   require frequency >= 0
+  claim is_decimal(result) and frequency * denominator(result) == numerator(result) * 1_000_000
 
-  "{frequency / 1_000_000}.{(frequency % 1_000_000).zero_pad(6)}".without_trailing_zeros()
+  whole = frequency / 1_000_000
+  var fraction = frequency % 1_000_000, places = 6
+  if fraction == 0 {
+    proof whole_reads_back(whole)
+    return "{whole}"
+  }
+
+  while fraction % 10 == 0 {
+    invariant 1 <= places <= 6 and 0 < fraction < Int(10).power(places)
+    invariant fraction * 1_000_000 == (frequency % 1_000_000) * Int(10).power(places)
+
+    fraction /= 10
+    places -= 1
+  }
+
+  proof decimal_reads_back(whole, fraction, places)
+  "{whole}.{fraction.zero_pad(places)}"
 }

@@ -66,3 +66,42 @@ proof fn remainder_is_zero(a: Int, b: Int, remainder: Int, scale: Int) {
   require 0 <= remainder < scale
   claim (a * scale == b * scale + remainder) == (a == b and remainder == 0)
 }
+
+proof fn whole_reads_back(whole: Int) {
+  require 0 <= whole <= Int.max_value()
+  claim is_decimal(decimal(whole))
+  claim numerator(decimal(whole)) == whole and denominator(decimal(whole)) == 1
+
+  decimal_back(whole)
+  number_reads_back(whole, 0)
+  prove are_digits(decimal(whole))
+  prove decimal(whole).find('.') is none
+}
+
+proof fn decimal_reads_back(whole: Int, fraction: Int, places: Int) {
+  require 0 <= whole <= Int.max_value(), 1 <= places <= 6, 0 <= fraction < Int(10).power(places)
+
+  spec number = decimal(whole) + ['.'] + zero_padded(fraction, places)
+  claim is_decimal(number) and denominator(number) == Int(10).power(places)
+  claim numerator(number) == whole * Int(10).power(places) + fraction
+
+  digits = zero_padded(fraction, places)
+  whole_reads_back(whole)
+  decimal_back(whole)
+  prove fraction < 1_000_000 by { cases places }
+  number_reads_back(fraction, places)
+  fits_in_places(fraction, places)
+  prove are_digits(decimal(whole))
+  prove number[decimal(whole).size] == '.'
+  prove number.find('.') == decimal(whole).size
+  prove without_point(number) == decimal(whole) + digits
+  prove value_of_digits(digits, 10) == fraction
+  value_of_joined(decimal(whole), digits)
+}
+
+proof fn fits_in_places(number: Int, places: Int) {
+  require places >= 1, 0 <= number < Int(10).power(places)
+  claim decimal(number).size <= places
+
+  if number >= 10 { fits_in_places(number / 10, places - 1) }
+}
