@@ -2,51 +2,137 @@
 import csv
 import ./input { Unusable }
 
-pub type Row { pub readonly line: Int, cells: [Text], columns: read Map<Text, Size> }
+// A table's text as strict CSV, with any stray quotes and line endings repaired.
+pub type Table { text: Text, separator: csv.Separator }
+
+pub fn Table.new(text: Str) -> Table {
+  separator = csv.guess_separator(text)
+  leniency = csv.Leniency { quotes: :allow_stray, trim_around_quotes: true, allow_lone_cr: true }
+  Table { text: csv.repair(text, separator, leniency), separator }
+}
+
+// A row as claims see it: its cells, and the names of the columns that they're in.
+pub spec data Record { names: List<List<u8>>, cells: List<List<u8>> }
+
+pub spec fn Record.cell(self, column: [u8]) -> [u8] {
+  position = @names.find(column) else return []
+  (@cells.get(position) else []).trim()
+}
+
+// Every row below the header that isn't blank, by the csv library's definition of the format.
+pub spec fn Table.records(self) -> List<Record> {
+  lines = csv.table_of(csv.without_bom(@text, true), @separator)
+  header = lines.first() else return []
+  records_in(lines[1..], header.map(heading => heading.trim().lower_ascii().replace(" ", "_")))
+}
+
+spec fn records_in(lines: [List<List<u8>>], names: List<List<u8>>) -> List<Record> {
+  cells = lines.first() else return []
+  rest = records_in(lines[1..], names)
+  if are_blank(cells) { rest } else { [Record { names, cells }] + rest }
+}
+
+spec fn are_blank(cells: [List<u8>]) -> Bool {
+  every cell in cells {
+    every char in utf8_chars(cell) { is_blank_char(char) }
+  }
+}
+
+spec fn as_bytes(texts: [Text]) -> List<List<u8>> { texts.map(text => text.bytes) }
+
+pub type Row { pub readonly line: Int, cells: [Text], names: [Text] } where cells.size == names.size
+
+pub spec fn Row.record(self) -> Record {
+  Record { names: as_bytes(@names), cells: as_bytes(@cells) }
+}
 
 // A cell without the spaces around it. It's blank if its column is optional and absent.
 pub fn Row.cell(self, column: Str) -> Str {
-  if @columns.get(column) is some(position) { @cells[position].trim() } else { "" }
+  from self
+  claim result == @record().cell(column)
+
+  if @names.find_where(name => name == column) is some(position) {
+    @cells[position].trim()
+  } else {
+    ""
+  }
 }
 
-pub fn each_row(text: Str, required: [Str], optional: [Str], handle: fn(Row)) {
-  separator = csv.guess_separator(text)
-  leniency = csv.Leniency { quotes: :allow_stray, trim_around_quotes: true, allow_lone_cr: true }
-  repaired = csv.repair(text, separator, leniency)
-  var reader = csv.reader(repaired, separator)
+pub type Rows { reader: csv.Reader, names: List<Text> }
+  claim not @reader.is_exact()
+
+pub spec fn Rows.record(self) -> Record {
+  Record { names: as_bytes(@names), cells: as_bytes(@reader.row) }
+}
+
+pub spec fn Rows.remaining(self) -> List<Record> {
+  records_in(lines_left(@reader), as_bytes(@names))
+}
+
+spec fn lines_left(reader: csv.Reader) -> List<List<List<u8>>> {
+  csv.table_of(reader.remaining(), reader.separator_byte())
+}
+
+pub fn Table.rows(self, required: [Str], optional: [Str]) -> Rows {
+  from self
+  claim if succeeds { result.remaining() == @records() }
+
+  var reader = csv.reader(@text, @separator)
   if not advance(edit reader) { fail Unusable { message: "it's empty" } }
 
-  width = reader.row.size
-  columns = find_columns(reader.row, required, optional)
-  while advance(edit reader) {
-    if reader.row.all(cell => cell.is_blank()) { continue }
+  names = reader.row.map(heading => heading.trim().lower_ascii().replace(" ", "_"))
+  check_columns(names, required, optional)
+  Rows { reader, names }
+}
+
+pub fn Rows.current(self) -> Row {
+  claim result.record() == @record()
+
+  Row { line: @reader.line, cells: @reader.row, names: @names }
+}
+
+// Moves to the next row, or returns false if none is left.
+pub fn Rows.next(edit self) -> Bool {
+  // No row is skipped or given twice, unless it's blank.
+  claim if succeeds {
+    (old self).remaining() == if result { [@record()] + @remaining() } else { [] }
+  }
+
+  loop {
+    invariant not @reader.is_exact() and @remaining() == (old self).remaining()
+
+    if not advance(edit @reader) { return false }
+    prove @reader.row.all(cell => cell.is_blank()) == are_blank(as_bytes(@reader.row))
+    if @reader.row.all(cell => cell.is_blank()) { continue }
 
     // A row of another length may have its cells under the wrong names.
-    if reader.row.size != width {
-      found = reader.row.size.with_noun("cell", "cells")
-      fail Unusable { message: "line {reader.line}: {found}, but the header has {width}" }
+    if @reader.row.size != @names.size {
+      found = @reader.row.size.with_noun("cell", "cells")
+      fail Unusable { message: "line {@reader.line}: {found}, but the header has {@names.size}" }
     }
 
-    handle(Row { line: reader.line, cells: reader.row, columns })
+    return true
   }
 }
 
 fn advance(edit reader: csv.Reader) -> Bool {
+  proved require not reader.is_exact()
+  claim not reader.is_exact()
+  claim if succeeds {
+    lines_left(old reader) == if result { [as_bytes(reader.row)] + lines_left(reader) } else { [] }
+  }
+
   reader.next() catch e { fail Unusable { message: "{e}" } }
 }
 
-fn find_columns(header: [Text], required: [Str], optional: [Str]) -> Map<Text, Size> {
-  var columns = Map<Text, Size>()
-  for position, heading in header {
-    name = heading.trim().lower_ascii().replace(" ", "_")
-    if not required.has(name) and not optional.has(name) { continue }
-    if columns.has(name) { fail Unusable { message: "two columns are named {name}" } }
-    columns[name] = position
+fn check_columns(names: [Text], required: [Str], optional: [Str]) {
+  for position, name in names {
+    if (required.has(name) or optional.has(name)) and names[..position].has(name) {
+      fail Unusable { message: "two columns are named {name}" }
+    }
   }
 
-  if required.first_where(name => not columns.has(name)) is some(missing) {
+  if required.first_where(name => not names.has(name)) is some(missing) {
     fail Unusable { message: "no column is named {missing}" }
   }
-
-  columns
 }

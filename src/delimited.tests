@@ -1,8 +1,11 @@
 fn rows(text: Str) -> List<Text> {
   var found = List<Text>()
-  each_row(text, ["site_id"], ["name"], row => {
+  source = Table(text)
+  var unread = source.rows(["site_id"], ["name"])
+  while unread.next() {
+    row = unread.current()
     found.push("{row.line}:{row.cell("site_id")}:{row.cell("name")}")
-  })
+  }
 
   found
 }

@@ -1,6 +1,6 @@
 // The register's table of licenses, which says who may transmit on the day of the observation.
 import time { Date }
-import ./delimited { Row }
+import ./delimited { Row, Table }
 import ./fact { Doubt, Fact }
 
 pub data License { holder: Text, is_active: Fact<Bool> }
@@ -19,13 +19,16 @@ table status_named(word: Str) -> Status? {
 
 pub fn parse(text: Str, day: Date) -> Licenses {
   var by_id = Map<Text, License>()
-  delimited.each_row(text, ["license_id", "status"], ["holder", "starts", "expires"], row => {
+  source = Table(text)
+  var rows = source.rows(["license_id", "status"], ["holder", "starts", "expires"])
+  while rows.next() {
+    row = rows.current()
     license = License { holder: row.cell("holder"), is_active: activity_in(row, day) }
 
     // A renewed license may have a row for each term, and is active if any of them is.
     edit kept = by_id.get_or_insert(row.cell("license_id"), license)
     if license.is_active == :known(true) or kept.is_active == :known(false) { kept = license }
-  })
+  }
 
   Licenses { by_id }
 }

@@ -1,5 +1,5 @@
 // The register's table of sites, which says where transmitters stand.
-import ./delimited { Row }
+import ./delimited { Row, Table }
 import ./fact { Fact }
 import ./location { Latitude, Location, Longitude }
 
@@ -8,14 +8,17 @@ pub type Sites { by_id: Map<Text, Site> }
 
 pub fn parse(text: Str) -> Sites {
   var by_id = Map<Text, Site>()
-  delimited.each_row(text, ["site_id", "latitude", "longitude"], ["name"], row => {
+  source = Table(text)
+  var rows = source.rows(["site_id", "latitude", "longitude"], ["name"])
+  while rows.next() {
+    row = rows.current()
     id = row.cell("site_id")
     location = location_in(row)
     edit site = by_id.get_or_insert(id, Site { name: row.cell("name"), location })
     if site.location != location {
       site.location = :unknown(:damage("the site is listed again, with another location"))
     }
-  })
+  }
 
   Sites { by_id }
 }

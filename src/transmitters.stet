@@ -1,5 +1,5 @@
 // The register's table of frequencies. Each row, joined to its license and site, is a transmitter.
-import ./delimited { Row }
+import ./delimited { Row, Table }
 import ./fact { Doubt, Fact }
 import ./hertz { Hertz }
 import ./licenses { Licenses }
@@ -23,7 +23,10 @@ const required_columns: [Str; 4] = ["license_id", "site_id", "frequency", "bandw
 
 pub fn join(text: Str, licenses: Licenses, sites: Sites, telescope: Location) -> List<Transmitter> {
   var joined = List<Transmitter>()
-  delimited.each_row(text, required_columns, ["frequency_unit", "bandwidth_unit"], row => {
+  source = Table(text)
+  var rows = source.rows(required_columns, ["frequency_unit", "bandwidth_unit"])
+  while rows.next() {
+    row = rows.current()
     license = licenses.find(row.cell("license_id"))
     site = sites.find(row.cell("site_id"))
     (emission, bandwidth_doubt) = emission_in(row)
@@ -41,7 +44,7 @@ pub fn join(text: Str, licenses: Licenses, sites: Sites, telescope: Location) ->
       emission,
       bandwidth_doubt,
     })
-  })
+  }
 
   joined
 }
