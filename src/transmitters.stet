@@ -1,11 +1,11 @@
 // The register's table of frequencies. Each row, joined to its license and site, is a transmitter.
-import ./delimited { Row, Table }
+import ./delimited { Record, Row, Table }
 import ./fact { Doubt, Fact }
 import ./hertz { Hertz }
-import ./licenses { Licenses }
+import ./licenses { License, Licenses }
 import ./location { Location }
 import ./prediction { Emission }
-import ./sites { Sites }
+import ./sites { Site, Sites }
 
 pub data Transmitter {
   line: Int,  // in the table of frequencies
@@ -19,38 +19,103 @@ pub data Transmitter {
   bandwidth_doubt: Doubt?,  // If there is one, the emission is a bare carrier.
 }
 
+spec fn states(record: Record, column: [u8], unit_column: [u8], frequency: Int) -> Bool {
+  hertz.denotes(record.cell(column), record.cell(unit_column), frequency)
+}
+
+// The signal is exactly what the row says. It's in doubt only if the row doesn't say.
+pub spec fn is_signal_in(
+  record: Record,
+  emission: Fact<Emission>,
+  bandwidth_doubt: Doubt?,
+) -> Bool {
+  (every center: Hertz {
+    (emission is :known(signal) and signal.center == center)
+      == (center > 0 and states(record, "frequency", "frequency_unit", center))
+  })
+    and if emission is :known(signal) {
+      (bandwidth_doubt is none or signal.bandwidth == 0) and every width: Hertz {
+        (bandwidth_doubt is none and signal.bandwidth == width)
+          == (width <= 2 * signal.center and states(record, "bandwidth", "bandwidth_unit", width))
+      }
+    } else {
+      true
+    }
+}
+
+pub spec fn Transmitter.comes_from(self, record: Record) -> Bool {
+  @license_id == record.cell("license_id")
+    and @site_id == record.cell("site_id")
+    and is_signal_in(record, @emission, @bandwidth_doubt)
+}
+
+pub spec fn Transmitter.has_license(self, license: License) -> Bool {
+  @holder == license.holder and @is_active == license.is_active
+}
+
+pub spec fn Transmitter.has_site(self, site: Site, telescope: Location) -> Bool {
+  @site_name == site.name and match site.location {
+    :known(location) => @meters_away == :known(telescope.meters_to(location))
+    :unknown(doubt) => @meters_away == :unknown(doubt)
+  }
+}
+
 const required_columns: [Str; 4] = ["license_id", "site_id", "frequency", "bandwidth"]
 
 pub fn join(text: Str, licenses: Licenses, sites: Sites, telescope: Location) -> List<Transmitter> {
+  // Each row becomes exactly one transmitter, whatever is wrong with its cells.
+  spec records = Table(text).records()
+  claim if succeeds {
+    result.size == records.size and every at, each in result { each.comes_from(records[at]) }
+  }
+
+  claim if succeeds {
+    every each in result {
+      each.has_license(licenses.find(each.license_id))
+        and each.has_site(sites.find(each.site_id), telescope)
+    }
+  }
+
   var joined = List<Transmitter>()
   source = Table(text)
   var rows = source.rows(required_columns, ["frequency_unit", "bandwidth_unit"])
-  while rows.next() {
-    row = rows.current()
-    license = licenses.find(row.cell("license_id"))
-    site = sites.find(row.cell("site_id"))
-    (emission, bandwidth_doubt) = emission_in(row)
-    joined.push(Transmitter {
-      line: row.line,
-      license_id: row.cell("license_id"),
-      holder: license.holder,
-      site_id: row.cell("site_id"),
-      site_name: site.name,
-      is_active: license.is_active,
-      meters_away: match site.location {
-        :known(location) => :known(telescope.meters_to(location))
-        :unknown(doubt) => :unknown(doubt)
-      },
-      emission,
-      bandwidth_doubt,
-    })
-  }
+  loop {
+    invariant joined.size <= records.size and rows.remaining() == records[joined.size..]
+    invariant every at, each in joined { each.comes_from(records[at]) }
 
-  joined
+    if not rows.next() { return joined }
+    joined.push(transmitter_in(rows.current(), licenses, sites, telescope))
+  }
+}
+
+fn transmitter_in(row: Row, licenses: Licenses, sites: Sites, telescope: Location) -> Transmitter {
+  claim result.comes_from(row.record())
+  claim result.has_license(licenses.find(result.license_id))
+  claim result.has_site(sites.find(result.site_id), telescope)
+
+  license = licenses.find(row.cell("license_id"))
+  site = sites.find(row.cell("site_id"))
+  (emission, bandwidth_doubt) = emission_in(row)
+  Transmitter {
+    line: row.line,
+    license_id: row.cell("license_id"),
+    holder: license.holder,
+    site_id: row.cell("site_id"),
+    site_name: site.name,
+    is_active: license.is_active,
+    meters_away: match site.location {
+      :known(location) => :known(telescope.meters_to(location))
+      :unknown(doubt) => :unknown(doubt)
+    },
+    emission,
+    bandwidth_doubt,
+  }
 }
 
 // Also returns any doubt about the bandwidth. The carrier is worth flagging even without one.
 fn emission_in(row: Row) -> (Fact<Emission>, Doubt?) {
+  claim is_signal_in(row.record(), result.0, result.1)
+
   center = hertz_in(row, "frequency", "frequency_unit") catch doubt {
     return (:unknown(doubt), none)
   }
@@ -68,6 +133,11 @@ fn emission_in(row: Row) -> (Fact<Emission>, Doubt?) {
 }
 
 fn hertz_in(row: Row, column: Str, unit_column: Str) -> Hertz {
+  claim if succeeds { states(row.record(), column, unit_column, result) }
+  claim every frequency: Hertz {
+    if states(row.record(), column, unit_column, frequency) { succeeds and result == frequency }
+  }
+
   text = row.cell(column)
   if text.is_empty() { fail Doubt.gap("no {column} is given") }
   hertz.parse(text, row.cell(unit_column)) catch problem {
