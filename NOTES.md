@@ -27,7 +27,8 @@ Licenses
 - A license is inactive outside its term, which includes its first and last days. One whose status
   is expired or E is active during its term if it has an expiry date, so that an old observation can
   be flagged.
-- Any other status, an unreadable date, or a term that ends before it starts puts a license in doubt.
+- An unreadable date, or a term that ends before it starts, puts a license in doubt, unless its
+  status isn't in force. A status that's not listed here does too, unless the day is outside the term.
 - A license with several rows is active if any row is, and otherwise in doubt if any row is.
 
 Sites

@@ -1,6 +1,6 @@
 // The register's table of licenses, which says who may transmit on the day of the observation.
 import time { Date }
-import ./delimited { Row, Table }
+import ./delimited { Record, Row, Table }
 import ./fact { Doubt, Fact }
 
 pub data License { holder: Text, is_active: Fact<Bool> }
@@ -17,20 +17,85 @@ table status_named(word: Str) -> Status? {
   else             => none
 }
 
+spec fn has_status(record: Record, words: [[u8]]) -> Bool {
+  words.has(record.cell("status").lower_ascii())
+}
+
+// Each date is blank or can be read, and they're in order.
+spec fn has_sound_term(record: Record) -> Bool {
+  starts = time.parsed_date(record.cell("starts"))
+  expires = time.parsed_date(record.cell("expires"))
+  (starts is not none or record.cell("starts") == "")
+    and (expires is not none or record.cell("expires") == "")
+    and not (starts is some(first) and expires is some(last) and last < first)
+}
+
+spec fn is_out_of_term(record: Record, day: Date) -> Bool {
+  (time.parsed_date(record.cell("starts")) is some(first) and day < first)
+    or (time.parsed_date(record.cell("expires")) is some(last) and last < day)
+}
+
+spec fn shows_active(record: Record, day: Date) -> Bool {
+  has_sound_term(record)
+    and not is_out_of_term(record, day)
+    and (has_status(record, ["active", "a", "current", "granted", "issued"])
+      or (has_status(record, ["expired", "e"]) and record.cell("expires") != ""))
+}
+
+spec fn shows_inactive(record: Record, day: Date) -> Bool {
+  has_status(record, ["canceled", "cancelled", "c", "terminated", "t"])
+    or has_status(record, ["inactive", "revoked", "surrendered", "suspended"])
+    or (has_sound_term(record) and is_out_of_term(record, day))
+    or (has_sound_term(record)
+      and has_status(record, ["expired", "e"])
+      and record.cell("expires") == "")
+}
+
+// A license is active if any of its rows shows that, and inactive only if all of them show that.
+spec fn is_told_by(records: [Record], day: Date, id: [u8], activity: Fact<Bool>) -> Bool {
+  (activity is :known(true)) == (any record in records {
+    record.cell("license_id") == id and shows_active(record, day)
+  })
+    and (activity is :known(false)) == every record in records {
+      if record.cell("license_id") == id { shows_inactive(record, day) }
+    }
+}
+
+spec fn is_listed(records: [Record], id: [u8]) -> Bool {
+  any record in records { record.cell("license_id") == id }
+}
+
 pub fn parse(text: Str, day: Date) -> Licenses {
+  spec records = Table(text).records()
+  claim if succeeds {
+    every id: Text {
+      if id != "" and is_listed(records, id) {
+        is_told_by(records, day, id, result.find(id).is_active)
+      } else {
+        result.find(id).is_active is :unknown(_)
+      }
+    }
+  }
+
   var by_id = Map<Text, License>()
   source = Table(text)
   var rows = source.rows(["license_id", "status"], ["holder", "starts", "expires"])
-  while rows.next() {
+  spec var done = 0
+  loop {
+    invariant 0 <= done <= records.size and rows.remaining() == records[done..]
+    invariant every id: Text { by_id.has(id) == is_listed(records[..done], id) }
+    invariant every id, license in by_id { is_told_by(records[..done], day, id, license.is_active) }
+
+    if not rows.next() { return Licenses { by_id } }
     row = rows.current()
+    prove row.record() == records[done]
+    spec done += 1
     license = License { holder: row.cell("holder"), is_active: activity_in(row, day) }
 
     // A renewed license may have a row for each term, and is active if any of them is.
     edit kept = by_id.get_or_insert(row.cell("license_id"), license)
     if license.is_active == :known(true) or kept.is_active == :known(false) { kept = license }
   }
-
-  Licenses { by_id }
 }
 
 pub fn Licenses.find(self, id: Str) -> License {
@@ -45,6 +110,9 @@ pub fn Licenses.find(self, id: Str) -> License {
 }
 
 fn activity_in(row: Row, day: Date) -> Fact<Bool> {
+  claim (result is :known(true)) == shows_active(row.record(), day)
+  claim (result is :known(false)) == shows_inactive(row.record(), day)
+
   :known(is_active(row, day) catch doubt { return :unknown(doubt) })
 }
 
