@@ -1,4 +1,6 @@
 // Gathers the hits of many transmitters into a compact list of channel ranges.
+part proofs/flags
+
 import ./prediction { Emission, Hit, Route, Tuning }
 import ./span { Span }
 
@@ -42,6 +44,17 @@ pub spec fn FlaggedRange.is_explained(self) -> Bool {
   }
 }
 
+// A range's channels and sources all exist, so a report can look them up.
+pub spec fn FlaggedRange.is_in_bounds(self, tuning: Tuning, source_count: Int) -> Bool {
+  0 <= @channels.low
+    and @channels.high < tuning.band.channel_count
+    and every cause in @causes { cause.source < source_count }
+}
+
+pub spec fn count_flagged(ranges: [FlaggedRange], channel_count: Int) -> Int {
+  range_list(0, channel_count).count(channel => is_flagged(ranges, channel))
+}
+
 pub fn flag(tuning: Tuning, emissions: [Emission]) -> List<FlaggedRange> {
   // No spoiled channel is missed, and no clean one is flagged.
   claim every channel: Int {
@@ -55,9 +68,18 @@ pub fn flag(tuning: Tuning, emissions: [Emission]) -> List<FlaggedRange> {
   }
 
   claim every range in result { range.is_explained() }
+  claim every range in result { range.is_in_bounds(tuning, emissions.size) }
   claim is_compact(result)
 
-  merge(causes_of(tuning, emissions))
+  ranges = merge(causes_of(tuning, emissions))
+  prove every range in ranges { range.is_in_bounds(tuning, emissions.size) } by {
+    prove is_flagged(ranges, range.channels.low) and is_flagged(ranges, range.channels.high)
+    prove every cause in range.causes { cause.source < emissions.size } by {
+      prove traces(ranges, cause.source, cause.hit.route, cause.hit.channels.low)
+    }
+  }
+
+  ranges
 }
 
 fn causes_of(tuning: Tuning, emissions: [Emission]) -> List<Cause> {

@@ -1,7 +1,11 @@
 // Decides what becomes of each transmitter: it's flagged, left out, or listed for review.
+import ./delimited { Table }
 import ./fact { Doubt }
 import ./flags { Cause, FlaggedRange }
+import ./licenses { Licenses }
 import ./prediction { Emission, Route, Tuning }
+import ./receiver { Receiver }
+import ./sites { Sites }
 import ./span { Span }
 import ./transmitters { Transmitter }
 
@@ -146,8 +150,14 @@ pub fn survey(register: [Transmitter], tuning: Tuning, radius_meters: Int) -> Su
   claim register.size
     == result.sources.size + result.inactive_count + result.too_far_count + result.in_doubt_count()
 
+  claim every range in result.ranges { range.is_in_bounds(tuning, result.sources.size) }
   claim every range in result.ranges { range.is_explained() }
   claim flags.is_compact(result.ranges)
+
+  // The number of channels to ignore counts each flagged channel once.
+  claim result.flagged_count() == flags.count_flagged(result.ranges, tuning.band.channel_count) by {
+    flags.widths_add_up(result.ranges, tuning.band.channel_count)
+  }
 
   sources = register.filter_map(transmitter => source_of(transmitter, radius_meters))
   Survey {
@@ -188,6 +198,15 @@ fn review_of(transmitter: Transmitter, tuning: Tuning, radius_meters: Int) -> Re
 }
 
 pub fn Review.doubts(self) -> List<Doubt> {
+  claim result.is_empty() == not has_unknowns(@transmitter)
+  claim every doubt: Doubt {
+    result.has(doubt)
+      == (@transmitter.meters_away == :unknown(doubt)
+        or @transmitter.is_active == :unknown(doubt)
+        or @transmitter.emission == :unknown(doubt)
+        or @transmitter.bandwidth_doubt == doubt)
+  }
+
   var doubts = List<Doubt>()
   if @transmitter.meters_away is :unknown(doubt) { doubts.push(doubt) }
   if @transmitter.is_active is :unknown(doubt) { doubts.push(doubt) }
@@ -199,10 +218,23 @@ pub fn Review.doubts(self) -> List<Doubt> {
 // A register gives no common measure of strength, so the likeliest source is taken to be the one
 // with the lowest harmonic, then a direct one before a folded one, and then the nearest.
 pub fn Survey.likeliest_first(self, range: FlaggedRange) -> List<Cause> {
+  require every cause in range.causes { cause.source < @sources.size }
+  claim is_permutation(result, range.causes)
+  claim every i in 1..result.size { not @is_likelier(result[i], result[i - 1]) }
+
   range.causes.sorted_by(cause => {
     route = cause.hit.route
     (route.harmonic, route.is_folded, @sources[cause.source].meters_away, cause.source)
   })
+}
+
+spec fn Survey.is_likelier(self, cause: Cause, other: Cause) -> Bool {
+  route = cause.hit.route
+  if route.harmonic != other.hit.route.harmonic { return route.harmonic < other.hit.route.harmonic }
+  if route.is_folded != other.hit.route.is_folded { return not route.is_folded }
+  @sources.get(cause.source) is some(source)
+    and @sources.get(other.source) is some(other_source)
+    and source.meters_away < other_source.meters_away
 }
 
 pub fn Survey.flagged_count(self) -> Int {
@@ -210,3 +242,18 @@ pub fn Survey.flagged_count(self) -> Int {
 }
 
 pub fn Survey.in_doubt_count(self) -> Int { @reviews.count(review => not review.is_flagged) }
+
+// The four counts in a report add up to the rows in the table of frequencies.
+pub proof fn every_row_is_counted(
+  frequencies: Str,
+  licenses: Licenses,
+  sites: Sites,
+  telescope: Receiver,
+) {
+  claim if transmitters.join(frequencies, licenses, sites, telescope.location) returns register {
+    if survey(register, telescope.tuning, telescope.radius_meters) returns found {
+      Table(frequencies).records().size
+        == found.sources.size + found.inactive_count + found.too_far_count + found.in_doubt_count()
+    }
+  }
+}
