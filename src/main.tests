@@ -1,5 +1,9 @@
 // These tests run the real main on a simulated machine.
+import random
 import server/scenarios { CommandResult, run_command, start_command, write_file }
+import ./model
+import ./model_reports
+import ./samples
 
 const example_receiver: Str = embed "../example/receiver.json"
 const example_sites: [u8] = embed "../example/sites.csv"
@@ -266,6 +270,32 @@ test "matches a simple model" (telescope: SmallReceiver, rows: List<SmallRow>) w
     expect outcome.stdout == model_ranges(telescope, rows)
     for index, row in rows {
       expect outcome.stderr.contains("line {index + 2},") == (row.is_active and row.place == :lost)
+    }
+  })
+}
+
+test "matches the full model, from hertz to terahertz" (seed: Int) with scenarios {
+  var rng = random.new(seed)
+  with_example(() => {
+    write_file("s", samples.sites_file)
+    write_file("l", samples.licenses_file)
+    for scale in [100, 1_000_000, 4_000_000_000, 100_000_000_000_000] {
+      sample = samples.draw(edit rng, scale)
+      write_file("r", sample.receiver_file())
+      write_file("f", sample.frequencies_file())
+
+      found = model.findings(sample)
+      command = "{dated} --sources {sample.max_sources}"
+      outcome = CommandResult {
+        exit_code: if found.damaged == 0 { 0 } else { 1 },
+        stderr: model_reports.complaint(found),
+      }
+
+      expect run_command("{command} --format ranges") == CommandResult {
+        ..outcome,
+        stdout: model_reports.ranges(found),
+        stderr: model_reports.reviews(found) + outcome.stderr,
+      }
     }
   })
 }
