@@ -291,6 +291,10 @@ test "matches the full model, from hertz to terahertz" (seed: Int) with scenario
         stderr: model_reports.complaint(found),
       }
 
+      expect run_command(command)
+        == CommandResult { ..outcome, stdout: model_reports.text_report(sample, found) }
+      expect run_command("{command} --format json")
+        == CommandResult { ..outcome, stdout: model_reports.json_report(sample, found) }
       expect run_command("{command} --format ranges") == CommandResult {
         ..outcome,
         stdout: model_reports.ranges(found),

@@ -1,6 +1,6 @@
 // How the model's findings should be printed.
-import ./model { Findings, Run }
-import ./samples { Row }
+import ./model { Cause, Findings, Range, Review, Run }
+import ./samples { Row, Sample }
 
 fn run_text(run: Run) -> Text {
   if run.first == run.last { "{run.first}" } else { "{run.first}-{run.last}" }
@@ -53,3 +53,107 @@ pub fn complaint(found: Findings) -> Text {
     else => "flagger: {found.damaged} transmitters have damaged entries: see the list for review\n"
   }
 }
+
+pub fn text_report(sample: Sample, found: Findings) -> Text {
+  plural = if found.ranges.size == 1 { "" } else { "s" }
+  var report = "Ignore {found.flagged_count} of {sample.channels} channels on 2027-01-08, "
+  report.add("in {found.ranges.size} range{plural}.\n")
+  report.add("Transmitters: {found.kept} kept, {found.inactive} inactive, ")
+  report.add("{found.too_far} too far, {found.in_doubt} in doubt.\n")
+  for range in found.ranges {
+    report.add("\n{run_text(range.channels)} ")
+    report.add("({megahertz(range.low)} to {megahertz(range.high)} MHz)\n")
+    for rank, cause in range.causes {
+      if rank < sample.max_sources { report.add(cause_text(cause)) }
+    }
+
+    left_out = range.causes.size - sample.max_sources
+    if left_out > 0 { report.add("  and {left_out} more\n") }
+  }
+
+  if found.reviews.is_empty() { report } else { "{report}\n{reviews(found)}" }
+}
+
+fn cause_text(cause: Cause) -> Text {
+  var route = List<Text>()
+  if cause.harmonic > 1 { route.push("harmonic {cause.harmonic}") }
+  if cause.is_folded { route.push("folded") }
+  if route.is_empty() { route.push("direct") }
+
+  meters = cause.row.site.meters else panic("a kept row has a location")
+  tenths = (meters + 50) / 100
+  distance = "{tenths / 10}.{tenths % 10} km"
+  "  {run_text(cause.channels)} {route.join(", ")}: {row_text(cause.row)}, {distance}\n"
+}
+
+pub fn json_report(sample: Sample, found: Findings) -> Text {
+  counts = object([
+    ("kept", "{found.kept}"),
+    ("inactive", "{found.inactive}"),
+    ("too_far", "{found.too_far}"),
+    ("in_doubt", "{found.in_doubt}"),
+  ])
+
+  report = object([
+    ("date", quoted("2027-01-08")),
+    ("channel_count", "{sample.channels}"),
+    ("flagged_count", "{found.flagged_count}"),
+    ("transmitters", counts),
+    ("ranges", array(found.ranges.map(range => range_json(range, sample.max_sources)))),
+    ("review", array(found.reviews.map(review_json))),
+  ])
+
+  report + "\n"
+}
+
+fn range_json(range: Range, max_sources: Int) -> Text {
+  object([
+    ("channels", run_json(range.channels)),
+    ("low_hz", "{range.low}"),
+    ("high_hz", "{range.high}"),
+    ("source_count", "{range.causes.size}"),
+    ("sources", array(range.causes.first_items(max_sources).map(cause_json))),
+  ])
+}
+
+fn cause_json(cause: Cause) -> Text {
+  object([
+    ("channels", run_json(cause.channels)),
+    ("harmonic", "{cause.harmonic}"),
+    ("folded", "{cause.is_folded}"),
+    ("transmitter", row_json(cause.row)),
+  ])
+}
+
+fn review_json(review: Review) -> Text {
+  object([
+    ("transmitter", row_json(review.row)),
+    ("reasons", array(review.reasons.map(reason => quoted(reason)))),
+    ("flagged", "{review.is_flagged}"),
+    ("channels", array(review.channels.map(run_json))),
+  ])
+}
+
+fn row_json(row: Row) -> Text {
+  var members: List<(Str, Text)> = [
+    ("line", "{row.line}"),
+    ("license_id", quoted(row.license.id)),
+    ("holder", quoted(row.license.holder)),
+    ("site_id", quoted(row.site.id)),
+    ("site_name", quoted(row.site.title)),
+  ]
+
+  if model.has_signal(row) { members.push(("frequency_hz", "{row.center}")) }
+  if row.flaw == :sound { members.push(("bandwidth_hz", "{row.bandwidth}")) }
+  if row.site.meters is some(meters) { members.push(("distance_m", "{meters}")) }
+  object(members)
+}
+
+fn run_json(run: Run) -> Text { object([("first", "{run.first}"), ("last", "{run.last}")]) }
+
+fn object(members: [(Str, Text)]) -> Text {
+  "\{{members.map(((name, value)) => "{quoted(name)}:{value}").join(",")}}"
+}
+
+fn array(items: [Text]) -> Text { "[{items.join(",")}]" }
+fn quoted(words: Str) -> Text { "\"{words.replace(`"`, `\"`)}\"" }
