@@ -45,6 +45,9 @@ fn reasons(row: Row) -> List<Text> {
     :half_hertz => "the frequency \"{row.written_center.cell}\" isn't a whole number of hertz"
     :no_unit => "the frequency \"{row.written_center.cell}\" has no unit"
     :no_bandwidth => "no bandwidth is given"
+    :too_wide if 2 * row.center + 1 > samples.highest_frequency => {
+      "the bandwidth \"{row.written_bandwidth.cell}\" is above 1000 THz"
+    }
     :too_wide => "the bandwidth reaches below 0 Hz"
   }
 

@@ -79,7 +79,7 @@ pub data Sample {
   rows: List<Row>,
 }
 
-const highest_frequency = 1_000_000_000_000_000
+pub const highest_frequency = 1_000_000_000_000_000
 
 // The band's width is at most about `scale` hertz.
 pub fn draw(edit rng: Rng, scale: Int) -> Sample {

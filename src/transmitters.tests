@@ -45,3 +45,8 @@ test "without a usable bandwidth, the carrier is still known" {
   expect transmitter.emission == :known(Emission { center: 1_000_000, bandwidth: 0 })
   expect transmitter.bandwidth_doubt is not none
 }
+
+test "a bandwidth above the limit is refused for that, even if it also reaches below 0 Hz" {
+  expect joined("L1,S1,516,THz,1033,THz").bandwidth_doubt
+    == Doubt.damage(`the bandwidth "1033" is above 1000 THz`)
+}
