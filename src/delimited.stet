@@ -58,7 +58,7 @@ pub fn Row.cell(self, column: Str) -> Str {
   }
 }
 
-pub type Rows { reader: csv.Reader, names: List<Text> }
+pub type Rows { reader: csv.Reader, separator: csv.Separator, names: List<Text> }
   claim not @reader.is_exact()
 
 pub spec fn Rows.record(self) -> Record {
@@ -78,11 +78,11 @@ pub fn Table.rows(self, required: [Str], optional: [Str]) -> Rows {
   claim if succeeds { result.remaining() == @records() }
 
   var reader = csv.reader(@text, @separator)
-  if not advance(edit reader) { fail Unusable { message: "it's empty" } }
+  if not advance(edit reader, @separator) { fail Unusable { message: "it's empty" } }
 
   names = reader.row.map(heading => heading.trim().lower_ascii().replace(" ", "_"))
   check_columns(names, required, optional)
-  Rows { reader, names }
+  Rows { reader, separator: @separator, names }
 }
 
 pub fn Rows.current(self) -> Row {
@@ -101,7 +101,7 @@ pub fn Rows.next(edit self) -> Bool {
   loop {
     invariant not @reader.is_exact() and @remaining() == (old self).remaining()
 
-    if not advance(edit @reader) { return false }
+    if not advance(edit @reader, @separator) { return false }
     prove @reader.row.all(cell => cell.is_blank()) == are_blank(as_bytes(@reader.row))
     if @reader.row.all(cell => cell.is_blank()) { continue }
 
@@ -115,14 +115,35 @@ pub fn Rows.next(edit self) -> Bool {
   }
 }
 
-fn advance(edit reader: csv.Reader) -> Bool {
+fn advance(edit reader: csv.Reader, separator: csv.Separator) -> Bool {
   proved require not reader.is_exact()
   claim not reader.is_exact()
   claim if succeeds {
     lines_left(old reader) == if result { [as_bytes(reader.row)] + lines_left(reader) } else { [] }
   }
 
-  reader.next() catch e { fail Unusable { message: "{e}" } }
+  has_row = reader.next() catch e { fail Unusable { message: "{e}" } }
+  if has_row and hides_rows(reader.row, separator) {
+    fail Unusable {
+      message: "line {reader.line}: a quoted cell runs on into what looks like another row",
+    }
+  }
+
+  has_row
+}
+
+const line_breaks = ascii_set("\r\n")
+
+// Two stray quotes, such as ditto marks, turn all that's between them into one cell. That's valid
+// CSV, and would lose rows without a word. The sign is that the first and the last of the row's
+// lines would each be a whole row, if those quotes were plain text.
+fn hides_rows(cells: [Text], separator: csv.Separator) -> Bool {
+  first = cells.find_where(cell => cell.find_in(line_breaks) is not none) else return false
+  last = cells.find_last_where(cell => cell.find_in(line_breaks) is not none) else first
+  opening = cells[first].split_in(line_breaks).first() else ""
+  closing = cells[last].split_in(line_breaks).last() else ""
+  first + opening.split(separator).count() == cells.size
+    and closing.split(separator).count() == last + 1
 }
 
 fn check_columns(names: [Text], required: [Str], optional: [Str]) {

@@ -39,3 +39,29 @@ test "a table whose cells can't be told apart is refused" {
 
   expect rows("site_id,name\n1,\"a\n2,b\n") fails Unusable { .. }
 }
+
+test "stray quotes can't hide rows inside a cell" {
+  text = each(
+    "site_id,name\n1,\"\n2,\"\n",
+    "site_id,name\n1,\"Big Hill\n\n2,b\n3,dish 12\"\n",
+    "site_id,name,x\n1,\"a,\n2,b\",\n",
+    "site_id,name\n\"1,a\n2\",b\n",
+    "site_id,name,x\n1,\"a,\n2\",\"b,\n3,c,\"\n",
+  )
+
+  written = text.replace(",", each(",", "\t")).replace("\n", each("\n", "\r\n", "\r"))
+  expect rows(written) fails Unusable {
+    message: "line 2: a quoted cell runs on into what looks like another row",
+  }
+}
+
+test "nor inside a heading" {
+  expect rows("site_id,\"notes\n1,dish 12\"\n") fails Unusable {
+    message: "line 1: a quoted cell runs on into what looks like another row",
+  }
+}
+
+test "a cell may still have several lines" {
+  expect rows("site_id,name\n1,\"Hill,\nnorth\"\n2,\"Lake\nby the road, left, up\"\n3,c\n")
+    == ["2:1:Hill,\nnorth", "4:2:Lake\nby the road, left, up", "6:3:c"]
+}
