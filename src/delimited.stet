@@ -2,14 +2,31 @@
 import csv
 import ./input { Unusable }
 
+const line_breaks = ascii_set("\r\n")
+
 // A table's text as strict CSV, with any stray quotes and line endings repaired.
 pub type Table { text: Text, separator: csv.Separator }
 
-pub fn Table.new(text: Str) -> Table {
-  separator = csv.guess_separator(text)
+// `key` is a column that the table has to have.
+pub fn Table.new(text: Str, key: Str) -> Table {
+  separator = separator_of(text, key)
   leniency = csv.Leniency { quotes: :allow_stray, trim_around_quotes: true, allow_lone_cr: true }
   Table { text: csv.repair(text, separator, leniency), separator }
 }
+
+// Punctuation in the cells can mislead the guess, so it gives way to a separator that finds the
+// key.
+fn separator_of(text: Str, key: Str) -> csv.Separator {
+  guess = csv.guess_separator(text)
+  lines = text.trim_prefix("\u{feff}").split_in(line_breaks)
+  header = lines.first_where(line => not line.is_empty()) else return guess
+  candidates: [csv.Separator; 5] = [guess, ',', ';', '\t', '|']
+  candidates.first_where(separator => {
+    header.split(separator).any(heading => column_name(heading.trim().trim_chars("\"")) == key)
+  }) else guess
+}
+
+fn column_name(heading: Str) -> Text { heading.trim().lower_ascii().replace(" ", "_") }
 
 // A row as claims see it: its cells, and the names of the columns that they're in.
 pub spec data Record { names: List<List<u8>>, cells: List<List<u8>> }
@@ -80,7 +97,7 @@ pub fn Table.rows(self, required: [Str], optional: [Str]) -> Rows {
   var reader = csv.reader(@text, @separator)
   if not advance(edit reader, @separator) { fail Unusable { message: "it's empty" } }
 
-  names = reader.row.map(heading => heading.trim().lower_ascii().replace(" ", "_"))
+  names = reader.row.map(heading => column_name(heading))
   check_columns(names, required, optional)
   Rows { reader, separator: @separator, names }
 }
@@ -131,8 +148,6 @@ fn advance(edit reader: csv.Reader, separator: csv.Separator) -> Bool {
 
   has_row
 }
-
-const line_breaks = ascii_set("\r\n")
 
 // Two stray quotes, such as ditto marks, turn all that's between them into one cell. That's valid
 // CSV, and would lose rows without a word. The sign is that the first and the last of the row's

@@ -1,6 +1,6 @@
 fn rows(text: Str) -> List<Text> {
   var found = List<Text>()
-  source = Table(text)
+  source = Table(text, "site_id")
   var unread = source.rows(["site_id"], ["name"])
   while unread.next() {
     row = unread.current()
@@ -13,6 +13,11 @@ fn rows(text: Str) -> List<Text> {
 test "any of the usual separators" {
   text = "site_id,name\n1,Hill\n".replace(",", each(",", ";", "\t", "|"))
   expect rows(text) == ["2:1:Hill"]
+}
+
+test "punctuation in cells or other headings doesn't change the separator" {
+  expect rows("site_id,name\n0,\";\n;\n;Hill\"\n") == ["2:0:;\n;\n;Hill"]
+  expect rows("\u{feff}\"Site ID\";a,b,c\n1;a,b,c\n") == ["2:1:"]
 }
 
 test "columns are found in any order and case, and others are ignored" {
@@ -64,4 +69,44 @@ test "nor inside a heading" {
 test "a cell may still have several lines" {
   expect rows("site_id,name\n1,\"Hill,\nnorth\"\n2,\"Lake\nby the road, left, up\"\n3,c\n")
     == ["2:1:Hill,\nnorth", "4:2:Lake\nby the road, left, up", "6:3:c"]
+}
+
+// A name is made of what could confuse the guess at the separator, or the repair of quotes.
+table Piece  | written: Str {
+  word       | "Hill"
+  space      | " "
+  quote      | "\""
+  comma      | ","
+  semicolon  | ";"
+  tab        | "\t"
+  bar        | "|"
+  line_break | "\n"
+}
+
+test "a well-formed table reads back, with each row's line" (names: List<List<Piece>>) {
+  separator = each(",", ";", "\t", "|")
+  ending = each("\n", "\r\n")
+  var text = "site_id{separator}name{ending}", expected = List<Text>()
+  var ambiguous_line: Int? = none
+  for id, pieces in names {
+    name = pieces.map(piece => piece.written).join("")
+    line = text.count("\n") + 1
+    expected.push("{line}:{id}:{name.trim()}")
+    cell = if pieces.all(piece => piece == :word) { name } else { "\"{name.replace(`"`, `""`)}\"" }
+    written = "{id}{separator}{cell}"
+    text.add(written + ending)
+
+    lines = written.lines()
+    ends = [lines[0], lines[lines.size - 1]]
+    if lines.size > 1 and ends.all(end => end.count(separator) == 1) {
+      ambiguous_line = ambiguous_line else line
+    }
+  }
+
+  if ambiguous_line is some(line) {
+    message = "line {line}: a quoted cell runs on into what looks like another row"
+    expect rows(text) fails Unusable { message }
+  } else {
+    expect rows(text) == expected
+  }
 }

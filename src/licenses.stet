@@ -66,7 +66,7 @@ spec fn is_listed(records: [Record], id: [u8]) -> Bool {
 }
 
 pub fn parse(text: Str, day: Date) -> Licenses {
-  spec records = Table(text).records()
+  spec records = Table(text, "license_id").records()
   claim if succeeds {
     every id: Text {
       if id != "" and is_listed(records, id) {
@@ -78,7 +78,7 @@ pub fn parse(text: Str, day: Date) -> Licenses {
   }
 
   var by_id = Map<Text, License>()
-  source = Table(text)
+  source = Table(text, "license_id")
   var rows = source.rows(["license_id", "status"], ["holder", "starts", "expires"])
   spec var done = 0
   loop {

@@ -19,3 +19,21 @@ test "a distance is the same both ways, and 0 from a place to itself" (a: Locati
   expect a.meters_to(b) == b.meters_to(a)
   expect a.meters_to(a) == 0
 }
+
+fn Location.direction(self) -> [F64; 3] {
+  (north, east) = (@latitude.to_radians(), @longitude.to_radians())
+  [north.cos() * east.cos(), north.cos() * east.sin(), north.sin()]
+}
+
+// This formula keeps its precision at any distance, and shares nothing with the haversine.
+fn meters_by_vectors(a: Location, b: Location) -> F64 {
+  (u, v) = (a.direction(), b.direction())
+  apart = [0, 1, 2].sum(axis => (u[axis] - v[axis]).powi(2)).sqrt()
+  together = [0, 1, 2].sum(axis => (u[axis] + v[axis]).powi(2)).sqrt()
+  2.0 * 6_371_008.8 * apart.atan2(together)
+}
+
+// Rounding takes half a meter, and the haversine loses up to a fifth of one at opposite points.
+test "a distance agrees with the angle between two vectors" (a: Location, b: Location) {
+  expect (F64(a.meters_to(b)) - meters_by_vectors(a, b)).abs() <= 0.75
+}

@@ -33,7 +33,7 @@ spec fn is_told_by(records: [Record], id: [u8], location: Fact<Location>) -> Boo
 }
 
 pub fn parse(text: Str) -> Sites {
-  spec records = Table(text).records()
+  spec records = Table(text, "site_id").records()
   claim if succeeds {
     every id: Text {
       if id != "" and is_listed(records, id) {
@@ -45,7 +45,7 @@ pub fn parse(text: Str) -> Sites {
   }
 
   var by_id = Map<Text, Site>()
-  source = Table(text)
+  source = Table(text, "site_id")
   var rows = source.rows(["site_id", "latitude", "longitude"], ["name"])
   spec var done = 0
   loop {

@@ -252,7 +252,7 @@ pub proof fn every_row_is_counted(
 ) {
   claim if transmitters.join(frequencies, licenses, sites, telescope.location) returns register {
     if survey(register, telescope.tuning, telescope.radius_meters) returns found {
-      Table(frequencies).records().size
+      Table(frequencies, "license_id").records().size
         == found.sources.size + found.inactive_count + found.too_far_count + found.in_doubt_count()
     }
   }

@@ -64,7 +64,7 @@ const required_columns: [Str; 4] = ["license_id", "site_id", "frequency", "bandw
 
 pub fn join(text: Str, licenses: Licenses, sites: Sites, telescope: Location) -> List<Transmitter> {
   // Each row becomes exactly one transmitter, whatever is wrong with its cells.
-  spec records = Table(text).records()
+  spec records = Table(text, "license_id").records()
   claim if succeeds {
     result.size == records.size and every at, each in result { each.comes_from(records[at]) }
   }
@@ -77,7 +77,7 @@ pub fn join(text: Str, licenses: Licenses, sites: Sites, telescope: Location) ->
   }
 
   var joined = List<Transmitter>()
-  source = Table(text)
+  source = Table(text, "license_id")
   var rows = source.rows(required_columns, ["frequency_unit", "bandwidth_unit"])
   loop {
     invariant joined.size <= records.size and rows.remaining() == records[joined.size..]
