@@ -45,6 +45,11 @@ pub fn parse(text: Str) -> Receiver {
 }
 
 fn Description.band(self) -> Band {
+  claim if succeeds {
+    hertz.denotes(@band_start, "", result.start)
+      and hertz.denotes(@sample_rate, "", 2 * result.width)
+  }
+
   start = frequency("band_start", @band_start)
   rate = frequency("sample_rate", @sample_rate)
   if rate % 2 != 0 {
@@ -66,6 +71,10 @@ fn Description.band(self) -> Band {
 }
 
 fn Passband.around(self, band: Band) -> Span {
+  claim if succeeds {
+    hertz.denotes(@low, "", result.low) and hertz.denotes(@high, "", result.high)
+  }
+
   low = frequency("passband.low", @low)
   high = frequency("passband.high", @high)
   if low > high { fail invalid("passband", "has its low above its high") }
