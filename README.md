@@ -56,18 +56,47 @@ A JSON file, such as [example/receiver.json](example/receiver.json).
 | `passband` | Optional. The `low` and `high` of what the analog filter lets through. Without it, every frequency folds in. |
 
 ## What's proved, and what's tested
-Proved, for any receiver and any list of transmitters, once they've been read and joined:
-- A channel is flagged if, and only if, it overlaps the signal or a harmonic of an active transmitter
-  within the radius, directly or after folding, as far as the passband lets that through.
-- Each range is traced to just the transmitters that spoil it, by the right harmonic and route.
-- The ranges are in order, and no two overlap or adjoin.
-- A transmitter whose location, license, frequency or bandwidth isn't known is listed for review,
-  unless it's known to be inactive or too far.
+The proofs begin at a table whose separator has been chosen and whose quotes have been repaired, and
+they end at the findings that a report is printed from. They cover the calls that return, and don't
+rule out a crash.
 
-Only tested: reading and joining the files, units, which licenses are active, distances, which way
-centered channels are shifted, the order of sources, and printing, including the counts, each
-range's frequencies and the channels in the list for review. The whole command is also compared
-with a simple model on generated registers, and run on damaged files.
+Proved about the register, if its tables are accepted:
+- Each row of frequencies that isn't blank becomes exactly one transmitter, with that row's signal
+  and the license and site that it names. The counts of kept, inactive, too far and in doubt are each
+  right, and add up to those rows.
+- A frequency is never rounded or guessed. It's accepted if, and only if, it's a plain decimal with a
+  known unit that comes to a whole number of hertz, up to 1000 THz, and then it's exactly that number.
+  The receiver's frequencies are read exactly too, and a frequency is written in megahertz exactly.
+- A license is active if one of its rows shows that, and inactive only if all of them do, by the
+  statuses and terms in NOTES.md. Otherwise it's in doubt.
+- A site's location is known if, and only if, it's listed and all its rows give the same valid place,
+  other than 0, 0.
+
+Proved about the findings, for any receiver and any transmitters:
+- A channel is flagged if, and only if, it overlaps the signal or a harmonic of an active transmitter
+  within the radius, directly or after folding, as far as the passband lets that through. The count
+  of flagged channels is right.
+- Each range is traced to just the transmitters that spoil it, by the right harmonic and route. A
+  source has its transmitter's distance, and sources are ranked by harmonic, folding and distance.
+- The ranges are in order, and no two overlap or adjoin.
+- A range's frequencies cover all of its channels that's in the band, with less than a hertz to spare
+  at each end.
+- A transmitter is listed for review, once, if and only if its location, license, frequency or
+  bandwidth isn't known, and it isn't known to be inactive or too far. Its entry has all its doubts
+  and just the channels that it would spoil, and is marked as flagged just when it's been kept.
+
+Only tested:
+- Choosing the separator, repairing quotes, noticing rows that stray quotes hide, and which files are
+  refused. Generated tables are written and read back, and the command is run on damaged files.
+- The distance between two places, which is compared with a second formula.
+- The receiver's other settings, and that the command hands each step the right file, day and radius.
+- Line numbers, the names of holders and sites, the wording of doubts, and the exit code.
+- How many times a range names a source, the order of sources that tie, and printing.
+
+The whole command is also compared with an independent model, on random receivers whose bands are
+10 Hz to 100 THz wide. Those have up to 200 channels and 4 harmonics, and registers of up to 11 rows in
+mixed units. All three formats, standard error and the exit code have to match byte for byte. A script
+checks the ranges and counts for 300,000 transmitters and 10 million channels.
 
 Everything is held in memory. Two million transmitters took about 5 seconds and 1 to 2 GB, with 3
 harmonics. Memory also grows with the harmonics that get through: 20 million of them took 2.4 GB.
