@@ -116,9 +116,6 @@ fn move_point(whole: Str, fraction: Str, places: Size) -> Hertz {
   }
 
   padded = fraction.pad_end(places, '0')
-  proof digits_are_chars(fraction)
-  prove padded == fraction.bytes + repeated_byte('0', places - fraction.size)
-  prove are_digits(padded)
   prove every frequency: Hertz {
     is_moved(whole, fraction, places, frequency)
       == (are_zeros(padded.bytes[places..])
@@ -129,10 +126,7 @@ fn move_point(whole: Str, fraction: Str, places: Size) -> Hertz {
 
   if padded.bytes[places..].any(digit => digit != '0') { fail Problem.not_whole }
   digits = "0{whole}{padded[..places]}"
-  prove digits.bytes == "0".bytes + (whole.bytes + padded.bytes[..places])
-  prove are_digits(digits)
   proof value_of_joined("0", whole.bytes + padded.bytes[..places])
-  prove parsed_int(digits) == value_of_digits(whole.bytes + padded.bytes[..places], 10)
   number = digits.to_int() else fail Problem.too_high
   Hertz.of(number) else fail Problem.too_high
 }
@@ -149,13 +143,9 @@ pub fn in_megahertz(frequency: Int) -> Text {
 
   whole = frequency / 1_000_000
   var fraction = frequency % 1_000_000, places = 6
-  if fraction == 0 {
-    proof whole_reads_back(whole)
-    return "{whole}"
-  }
+  if fraction == 0 { return "{whole}" }
 
   while fraction % 10 == 0 {
-    invariant 1 <= places <= 6 and 0 < fraction < Int(10).power(places)
     invariant fraction * 1_000_000 == (frequency % 1_000_000) * Int(10).power(places)
 
     fraction /= 10

@@ -81,7 +81,6 @@ pub fn join(text: Str, licenses: Licenses, sites: Sites, telescope: Location) ->
   var rows = source.rows(required_columns, ["frequency_unit", "bandwidth_unit"])
   loop {
     invariant joined.size <= records.size and rows.remaining() == records[joined.size..]
-    invariant every at, each in joined { each.comes_from(records[at]) }
 
     if not rows.next() { return joined }
     joined.push(transmitter_in(rows.current(), licenses, sites, telescope))

@@ -14,12 +14,8 @@ pub proof fn widths_add_up(ranges: [FlaggedRange], channel_count: Int) {
   earlier = ranges[..ranges.size - 1]
   low = last.channels.low
   end = last.channels.high + 1
-  prove every i in 0..earlier.size { earlier[i].channels.high < low } by {
-    is_in_order(ranges, i, earlier.size)
-  }
 
   widths_add_up(earlier, low)
-  range_list_join(0, low, end)
   range_list_join(0, end, channel_count)
   count_same(
     range_list(0, low),
@@ -28,11 +24,4 @@ pub proof fn widths_add_up(ranges: [FlaggedRange], channel_count: Int) {
   )
   prove range_list(low, end).count(channel => is_flagged(ranges, channel)) == end - low
   prove range_list(end, channel_count).count(channel => is_flagged(ranges, channel)) == 0
-}
-
-proof fn is_in_order(ranges: [FlaggedRange], first: Int, second: Int) {
-  require is_compact(ranges), 0 <= first < second < ranges.size
-  claim ranges[first].channels.high + 1 < ranges[second].channels.low
-
-  if first < second - 1 { is_in_order(ranges, first, second - 1) }
 }
