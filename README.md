@@ -89,7 +89,7 @@ Only tested:
 - Choosing the separator, repairing quotes, noticing rows that stray quotes hide, and which files are
   refused. Generated tables are written and read back, and the command is run on damaged files.
 - The distance between two places, which is compared with a second formula.
-- The receiver's other settings, and that the command hands each step the right file, day and radius.
+- The receiver's other settings, and that each step is handed the right file, day and settings.
 - Line numbers, the names of holders and sites, the wording of doubts, and the exit code.
 - How many times a range names a source, the order of sources that tie, and printing.
 
