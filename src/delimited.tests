@@ -66,6 +66,25 @@ test "nor inside a heading" {
   }
 }
 
+test "nor when their lines have other quotes or separators" {
+  text = each(
+    "site_id,a,b,c\n1,\",\",\"\n2,\",\",\"\n",
+    "site_id,name\n1,\"Big, old\n2,b\n3,dish 12\"\n",
+    "site_id,name\n1,\"\n2,b\n3,dish, 12\"\n",
+  )
+
+  expect rows(text) fails Unusable {
+    message: "line 2: a quoted cell runs on into what looks like another row",
+  }
+}
+
+test "a heading can't swallow the whole table" {
+  text = each("site_id,\"a,b\n1,,\n2,,12\"\n", "site_id,a,\"b\n1,,\n2,12\",\n,,\n")
+  expect rows(text) fails Unusable {
+    message: "line 1: a quoted cell runs on into what looks like another row",
+  }
+}
+
 test "a cell may still have several lines" {
   expect rows("site_id,name\n1,\"Hill,\nnorth\"\n2,\"Lake\nby the road, left, up\"\n3,c\n")
     == ["2:1:Hill,\nnorth", "4:2:Lake\nby the road, left, up", "6:3:c"]
