@@ -1,3 +1,5 @@
+import random
+
 fn rows(text: Str) -> List<Text> {
   var found = List<Text>()
   source = Table(text, "site_id")
@@ -127,5 +129,39 @@ test "a well-formed table reads back, with each row's line" (names: List<List<Pi
     expect rows(text) fails Unusable { message }
   } else {
     expect rows(text) == expected
+  }
+}
+
+const plain_cells: [Str; 5] = ["Hill", "", "12\"", "\"Hill, north\"", "\"Big\" Hill"]
+const unclosed_cells: [Str; 3] = ["\"", "\"Big", "\"Big, old"]
+
+// Every line is meant as one row, but its quotes may not pair up.
+test "whatever its quotes, a table is refused or gives every line" (seed: Int) {
+  var rng = random.new(seed)
+  for _ in 0..300 {
+    width = rng.between(2, 5)
+    separator = rng.choice([",", ";", "\t", "|"]) else panic("there are four")
+    ending = rng.choice(["\n", "\r\n", "\r"]) else panic("there are three")
+    var lines = List<Text>(), expected = List<Text>(), is_sound = true
+    for line in 1..=rng.between(2, 5) {
+      var cells: List<Text> = [if line == 1 { "site_id" } else { "S{line}" }]
+      for _ in 1..width {
+        is_unclosed = rng.chance(0.3)
+        cell = rng.choice(if is_unclosed { unclosed_cells[..] } else { plain_cells[..] })
+        cells.push(cell else panic("there are several"))
+        if is_unclosed { is_sound = false }
+      }
+
+      lines.push(cells.join(",").replace(",", separator))
+      if line > 1 { expected.push("{line}:S{line}:") }
+    }
+
+    text = lines.join(ending)
+    found = rows(text) catch _ {
+      expect (text, is_sound) == (text, false)
+      continue
+    }
+
+    expect (text, found) == (text, expected)
   }
 }
