@@ -9,9 +9,10 @@
   To allow for those that the receiver makes behind its filter, leave the passband out.
 - **Which kind of sampling?** Here it's real sampling, which mirrors at the band's edges. Complex
   (I/Q) sampling wraps around instead, and isn't covered.
-- **May a quoted cell span lines that each look like a whole row?** Here it may not, and the run
-  stops. That's valid CSV, but it's also what two stray quotes, such as ditto marks, make of several
-  rows, and those transmitters would vanish. Other cells may span lines.
+- **May a quoted cell span lines that each look like a whole row?** Here it may not: the run stops
+  if two of a row's lines each have as many separators as a whole row needs, or more. That's valid
+  CSV, but it's also what two stray quotes, such as ditto marks, make of several rows, and those
+  transmitters would vanish. Other cells may span lines. So may a heading, if some row doesn't.
 
 ## Rules that must always hold
 1. No spoiled channel is missed. If any part of a channel overlaps a signal or one of its harmonics,

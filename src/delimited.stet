@@ -99,7 +99,20 @@ pub fn Table.rows(self, required: [Str], optional: [Str]) -> Rows {
 
   names = reader.row.map(heading => column_name(heading))
   check_columns(names, required, optional)
-  Rows { reader, separator: @separator, names }
+  rows = Rows { reader, separator: @separator, names }
+
+  // A stray quote in the header changes its width too, so only a row of one line can confirm that.
+  if spans_lines(rows.reader.row) and not rows.has_one_line_row() { fail runs_on(rows.reader.line) }
+  rows
+}
+
+fn Rows.has_one_line_row(self) -> Bool {
+  var ahead = copy self
+  while ahead.next() {
+    if not spans_lines(ahead.reader.row) { return true }
+  }
+
+  false
 }
 
 pub fn Rows.current(self) -> Row {
@@ -140,25 +153,24 @@ fn advance(edit reader: csv.Reader, separator: csv.Separator) -> Bool {
   }
 
   has_row = reader.next() catch e { fail Unusable { message: "{e}" } }
-  if has_row and hides_rows(reader.row, separator) {
-    fail Unusable {
-      message: "line {reader.line}: a quoted cell runs on into what looks like another row",
-    }
-  }
-
+  if has_row and hides_rows(reader.row, separator) { fail runs_on(reader.line) }
   has_row
 }
 
 // Two stray quotes, such as ditto marks, turn all that's between them into one cell. That's valid
-// CSV, and would lose rows without a word. The sign is that the first and the last of the row's
-// lines would each be a whole row, if those quotes were plain text.
+// CSV, and would lose rows without a word. The sign is that two of the row's lines each have enough
+// separators for a whole row, counting those between quotes.
 fn hides_rows(cells: [Text], separator: csv.Separator) -> Bool {
-  first = cells.find_where(cell => cell.find_in(line_breaks) is not none) else return false
-  last = cells.find_last_where(cell => cell.find_in(line_breaks) is not none) else first
-  opening = cells[first].split_in(line_breaks).first() else ""
-  closing = cells[last].split_in(line_breaks).last() else ""
-  first + opening.split(separator).count() == cells.size
-    and closing.split(separator).count() == last + 1
+  if not spans_lines(cells) { return false }
+
+  lines = cells.join("{Char(separator)}").split_in(line_breaks).list()
+  lines.count(line => line.split(separator).count() >= cells.size) >= 2
+}
+
+fn spans_lines(cells: [Text]) -> Bool { cells.any(cell => cell.find_in(line_breaks) is not none) }
+
+fn runs_on(line: Int) -> Unusable {
+  Unusable { message: "line {line}: a quoted cell runs on into what looks like another row" }
 }
 
 fn check_columns(names: [Text], required: [Str], optional: [Str]) {

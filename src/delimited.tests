@@ -73,6 +73,7 @@ test "nor when their lines have other quotes or separators" {
     "site_id,a,b,c\n1,\",\",\"\n2,\",\",\"\n",
     "site_id,name\n1,\"Big, old\n2,b\n3,dish 12\"\n",
     "site_id,name\n1,\"\n2,b\n3,dish, 12\"\n",
+    "site_id,name\n2,\"Lake\nby the road, left, up\"\n",
   )
 
   expect rows(text) fails Unusable {
@@ -80,16 +81,26 @@ test "nor when their lines have other quotes or separators" {
   }
 }
 
-test "a heading can't swallow the whole table" {
-  text = each("site_id,\"a,b\n1,,\n2,,12\"\n", "site_id,a,\"b\n1,,\n2,12\",\n,,\n")
+test "a heading can't hide rows by changing the table's width" {
+  text = each(
+    "site_id,\"a,b\n1,,\n2,,12\"\n",
+    "site_id,a,\"b\n1,,\n2,12\",\n,,\n",
+    "site_id,a,\"b\n1,12\",\n2,,\"\n3,12\",\n",
+  )
+
   expect rows(text) fails Unusable {
     message: "line 1: a quoted cell runs on into what looks like another row",
   }
 }
 
 test "a cell may still have several lines" {
-  expect rows("site_id,name\n1,\"Hill,\nnorth\"\n2,\"Lake\nby the road, left, up\"\n3,c\n")
-    == ["2:1:Hill,\nnorth", "4:2:Lake\nby the road, left, up", "6:3:c"]
+  expect rows("site_id,name\n1,\"Hill,\nnorth\"\n3,c\n") == ["2:1:Hill,\nnorth", "4:3:c"]
+  expect rows("site_id,x,y,name\n2,,,\"Lake\nby the road, left, up\"\n")
+    == ["2:2:Lake\nby the road, left, up"]
+}
+
+test "and so may a heading" {
+  expect rows("site_id,\"Power\n(kW)\",name,x\n1,,\"a\nb\",\n2,,c,\n") == ["3:1:a\nb", "5:2:c"]
 }
 
 // A name is made of what could confuse the guess at the separator, or the repair of quotes.
@@ -117,9 +128,7 @@ test "a well-formed table reads back, with each row's line" (names: List<List<Pi
     written = "{id}{separator}{cell}"
     text.add(written + ending)
 
-    lines = written.lines()
-    ends = [lines[0], lines[lines.size - 1]]
-    if lines.size > 1 and ends.all(end => end.count(separator) == 1) {
+    if written.lines().count(part => part.contains(separator)) > 1 {
       ambiguous_line = ambiguous_line else line
     }
   }
