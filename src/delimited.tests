@@ -27,6 +27,14 @@ test "columns are found in any order and case, and others are ignored" {
   expect rows("site_id,x\n1,y\n") == ["2:1:"]
 }
 
+test "lines that end in CR are rows, even after a blank line that doesn't" {
+  expect rows("\nsite_id,x\r1,\r2,\r") == ["3:1:", "4:2:"]
+}
+
+test "a CR inside quotes counts as a line, if lines end that way" {
+  expect rows("site_id,x\r1,\"a\rb\"\r2,\r") == ["2:1:", "4:2:"]
+}
+
 test "quotes and blank rows" {
   expect rows("site_id,name\n\n,\n1, \"Hill, north\"\n2,12\" dish\n3,\"Big\" Hill")
     == ["4:1:Hill, north", "5:2:12\" dish", "6:3:\"Big\" Hill"]
