@@ -125,12 +125,12 @@ table Piece  | written: Str {
 
 test "a well-formed table reads back, with each row's line" (names: List<List<Piece>>) {
   separator = each(",", ";", "\t", "|")
-  ending = each("\n", "\r\n")
+  ending = each("\n", "\r\n", "\r")
   var text = "site_id{separator}name{ending}", expected = List<Text>()
   var ambiguous_line: Int? = none
   for id, pieces in names {
     name = pieces.map(piece => piece.written).join("")
-    line = text.count("\n") + 1
+    line = text.replace(ending, "\n").count("\n") + 1
     expected.push("{line}:{id}:{name.trim()}")
     cell = if pieces.all(piece => piece == :word) { name } else { "\"{name.replace(`"`, `""`)}\"" }
     written = "{id}{separator}{cell}"
@@ -182,3 +182,45 @@ test "whatever its quotes, a table is refused or gives every line" (seed: Int) {
     expect (text, found) == (text, expected)
   }
 }
+
+table Ending | written: Str {
+  lf         | "\n"
+  crlf       | "\r\n"
+  cr         | "\r"
+}
+
+// A line is blank, a row, or a row with a cell that runs on to the next line.
+data Line { ending: Ending, inner_ending: Ending?, is_blank: Bool }
+
+test "whatever its line endings, a table is refused or gives every row" (lines: List<Line>) {
+  var text: Text = each("", "\u{feff}")
+  var expected = List<Text>(), endings = Set<Ending>(), number = 1, has_header = false
+  for line in lines {
+    if not line.is_blank {
+      if has_header { expected.push("{number}:S{number}:") }
+      text.add(if has_header { "S{number}," } else { "site_id," })
+      if has_header and line.inner_ending is some(inner) {
+        text.add("\"a{inner.written}b\"")
+        endings.add(inner)
+        number += 1
+      }
+
+      has_header = true
+    }
+
+    text.add(line.ending.written)
+    endings.add(line.ending)
+    number += 1
+  }
+
+  found = rows(text) catch _ {
+    expect not has_header or endings.size > 1
+    return
+  }
+
+  // Editors disagree on how to number the lines of a file with mixed endings.
+  expect found.map(without_line) == expected.map(without_line)
+  if endings.size == 1 { expect found == expected }
+}
+
+fn without_line(row: Text) -> Text { row.cut(':').1 else panic("a row has a line") }
