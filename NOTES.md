@@ -59,3 +59,5 @@ The report
   A transmitter that reaches a range in two ways is named, and counted, twice.
 - Ids are compared exactly, apart from spaces around them. A row with the wrong number of cells
   stops the run, as does an unknown setting or a passband that misses the band.
+- Lines end in LF or CR LF. A CR alone ends one if the header ends that way, and is otherwise read as
+  a space.

@@ -9,9 +9,26 @@ pub type Table { text: Text, separator: csv.Separator }
 
 // `key` is a column that the table has to have.
 pub fn Table.new(text: Str, key: Str) -> Table {
+  // The library would go by the first line even if it's blank, and count no CR between quotes.
+  if has_cr_after_header(text) {
+    repaired(text.replace("\r\n", "\n").replace("\r", "\n"), key)
+  } else {
+    repaired(text, key)
+  }
+}
+
+fn repaired(text: Str, key: Str) -> Table {
   separator = separator_of(text, key)
   leniency = csv.Leniency { quotes: :allow_stray, trim_around_quotes: true, allow_lone_cr: true }
   Table { text: csv.repair(text, separator, leniency), separator }
+}
+
+// Whether the first line that isn't empty ends in a CR alone, as on old Macs.
+fn has_cr_after_header(text: Str) -> Bool {
+  bytes = text.trim_prefix("\u{feff}").bytes
+  from_header = bytes[bytes.skip(0, line_breaks)..]
+  end = from_header.find_in(line_breaks) else return false
+  from_header[end] == '\r' and from_header.get(end + 1) != '\n'
 }
 
 // Punctuation in the cells can mislead the guess, so it gives way to a separator that finds the
