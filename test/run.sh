@@ -32,3 +32,10 @@ grep -q 'latin1.csv: .*UTF-8' err
 
 flag_to_full_disk() { flag --frequencies frequencies.csv > /dev/full; }
 expect_exit 3 flag_to_full_disk
+
+# With the bare ranges, the list for review is the part of the report that goes to standard error.
+ranges_with_full_log() { flag --frequencies "$1" --format ranges 2> /dev/full; }
+expect_exit 3 ranges_with_full_log frequencies.csv
+
+grep -v S4 frequencies.csv > nothing_to_review.csv
+expect_exit 0 ranges_with_full_log nothing_to_review.csv
