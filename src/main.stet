@@ -65,7 +65,9 @@ fn run(options: Options) -> u8 {
 
   // The bare ranges have no room for the list for review, which mustn't be lost.
   if options.format == :ranges and not found.reviews.is_empty() {
-    io.print_error(text_report.write_reviews(found).trim_end())
+    if Stderr.write(text_report.write_reviews(found)) is :failed(_) {
+      return complain(exit_output_lost, "the list for review is incomplete")
+    }
   }
 
   damaged = found.reviews.count(review => review.doubts().any(doubt => doubt is :damage(_)))
