@@ -39,3 +39,7 @@ test "of several rows, an active one wins, and then one that's in doubt" {
   expect activity(["dormant,,", "active,,"]) == :known(true)
   expect activity(["expired,,", "dormant,,", "expired,,"]) is :unknown(_)
 }
+
+test "a row with a blank status doesn't hide a damaged one" {
+  expect activity(each([",,", "dormant,,"], ["dormant,,", ",,"])) is :unknown(:damage(_))
+}

@@ -19,6 +19,10 @@ test "a location that can't be read or found is damage" {
   expect located(rows) is :unknown(:damage(_))
 }
 
+test "a blank coordinate doesn't hide a damaged one" {
+  expect located(each("1,49.5 -119,", "1,,181")) is :unknown(:damage(_))
+}
+
 test "a site that's listed twice has to be in one place" {
   expect located("1,49,-119\n1,49.0,-119.0") is :known(_)
   expect located("1,49,-119\n1,50,-119\n1,49,-119") is :unknown(:damage(_))

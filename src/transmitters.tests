@@ -40,6 +40,11 @@ test "a frequency that's missing or unreadable is in doubt" {
     == :unknown(:damage(`the frequency "98.5" has no unit`))
 }
 
+test "a missing frequency doesn't hide a damaged bandwidth" {
+  expect joined(each("L1,S1,,MHz,wide,kHz", "L1,S1,0,MHz,wide,kHz")).bandwidth_doubt
+    == Doubt.damage(`the bandwidth "wide" isn't a plain decimal number`)
+}
+
 test "without a usable bandwidth, the carrier is still known" {
   transmitter = joined(each("L1,S1,1,MHz,,", "L1,S1,1,MHz,200,", "L1,S1,1,MHz,2000001,Hz"))
   expect transmitter.emission == :known(Emission { center: 1_000_000, bandwidth: 0 })
