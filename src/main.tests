@@ -133,6 +133,39 @@ test "damaged rows are reviewed, the rest are used, and the exit code says so" w
   })
 }
 
+type Cell = sound | blank | garbled
+
+fn Cell.written(self, sound: Str) -> Text {
+  match self {
+    :sound => sound
+    :blank => ""
+    :garbled => "???"
+  }
+}
+
+test "the exit code is 1 just when a reviewed transmitter has a cell that can't be read" (
+  statuses: List<Cell>,
+  latitude: Cell,
+  longitude: Cell,
+  frequency: Cell,
+  bandwidth: Cell,
+) with scenarios {
+  with_example(() => {
+    license_rows = statuses.map(status => "L1,{status.written("active")}\n").join("")
+    write_file("l", "license_id,status\nL1,expired\n{license_rows}L1,\n")
+    place = "{latitude.written("49.5")},{longitude.written("-119.6")}"
+    write_file("s", "site_id,latitude,longitude\nS1,{place}\n")
+    write_frequencies(["L1,S1,{frequency.written("450 MHz")},{bandwidth.written("1 kHz")}"])
+
+    // One active row settles a license, whatever its other rows say.
+    is_damaged = [latitude, longitude, frequency, bandwidth].has(:garbled)
+      or (statuses.has(:garbled) and not statuses.has(:sound))
+    outcome = run_command(dated)
+    expect outcome.exit_code == if is_damaged { 1 } else { 0 }
+    expect outcome.stdout.contains("???") == is_damaged
+  })
+}
+
 test "the register can't add lines to the report or control the terminal" with scenarios {
   with_example(() => {
     write_frequencies(["\"L\n9\u{1b}[2J\",S1,\"1\n\u{1b}\",1 kHz"])
