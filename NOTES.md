@@ -54,7 +54,7 @@ Frequencies
 The report
 - A transmitter in doubt is reviewed and not flagged, even if it would spoil no channel.
 - A blank cell, a site at 0, 0 or a frequency of 0 leaves the exit code at 0. Any other reason for
-  review makes it 1.
+  review makes it 1, even beside a blank cell. So does a site whose rows differ, even if one is blank.
 - Sources are ordered by lowest harmonic, then direct before folded, then nearest. Power isn't used.
   A transmitter that reaches a range in two ways is named, and counted, twice.
 - Ids are compared exactly, apart from spaces around them. A row with the wrong number of cells

@@ -92,10 +92,18 @@ pub fn parse(text: Str, day: Date) -> Licenses {
     spec done += 1
     license = License { holder: row.cell("holder"), is_active: activity_in(row, day) }
 
-    // A renewed license may have a row for each term, and is active if any of them is.
     edit kept = by_id.get_or_insert(row.cell("license_id"), license)
-    if license.is_active == :known(true) or kept.is_active == :known(false) { kept = license }
+    if replaces(license.is_active, kept.is_active) { kept = license }
   }
+}
+
+// A renewed license may have a row for each term, and is active if any of them is. Otherwise damage
+// counts for more than a gap, and any doubt for more than an inactive row.
+table replaces(later: Fact<Bool>, kept: Fact<Bool>) -> Bool {
+  :known(true)         | _                 => true
+  _                    | :known(false)     => true
+  :unknown(:damage(_)) | :unknown(:gap(_)) => true
+  _                    | _                 => false
 }
 
 pub fn Licenses.find(self, id: Str) -> License {

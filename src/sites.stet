@@ -79,11 +79,16 @@ fn location_in(row: Row) -> Fact<Location> {
 
   north = row.cell("latitude")
   east = row.cell("longitude")
-  if north.is_empty() or east.is_empty() { return :unknown(:gap("the site has no coordinates")) }
+  latitude = read_latitude(north)
+  longitude = read_longitude(east)
+  if (latitude is none and not north.is_empty()) or (longitude is none and not east.is_empty()) {
+    return :unknown(:damage("the site's coordinates \"{north}\", \"{east}\" aren't valid degrees"))
+  }
 
-  location = read_location(north, east) else return :unknown(
-    :damage("the site's coordinates \"{north}\", \"{east}\" aren't valid degrees")
-  )
+  (some(degrees_north), some(degrees_east)) =
+    (latitude, longitude) else return :unknown(:gap("the site has no coordinates"))
+
+  location = Location { latitude: degrees_north, longitude: degrees_east }
 
   // Registers write 0, 0 for "not known". Taken at its word, the site would be dropped as far away.
   if location.latitude == 0.0 and location.longitude == 0.0 {
@@ -93,9 +98,5 @@ fn location_in(row: Row) -> Fact<Location> {
   :known(location)
 }
 
-fn read_location(north: Str, east: Str) -> Location? {
-  Location {
-    latitude: try Latitude.of(try north.to_float()),
-    longitude: try Longitude.of(try east.to_float()),
-  }
-}
+fn read_latitude(text: Str) -> Latitude? { Latitude.of(try text.to_float()) }
+fn read_longitude(text: Str) -> Longitude? { Longitude.of(try text.to_float()) }

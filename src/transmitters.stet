@@ -16,7 +16,7 @@ pub data Transmitter {
   is_active: Fact<Bool>,
   meters_away: Fact<Int>,
   emission: Fact<Emission>,
-  bandwidth_doubt: Doubt?,  // If there is one, the emission is a bare carrier.
+  bandwidth_doubt: Doubt?,  // If there is one, a known emission is a bare carrier.
 }
 
 spec fn states(record: Record, column: [u8], unit_column: [u8], frequency: Int) -> Bool {
@@ -39,7 +39,8 @@ pub spec fn is_signal_in(
           == (width <= 2 * signal.center and states(record, "bandwidth", "bandwidth_unit", width))
       }
     } else {
-      true
+      (bandwidth_doubt is none)
+        == any width: Hertz { states(record, "bandwidth", "bandwidth_unit", width) }
     }
 }
 
@@ -115,13 +116,7 @@ fn transmitter_in(row: Row, licenses: Licenses, sites: Sites, telescope: Locatio
 fn emission_in(row: Row) -> (Fact<Emission>, Doubt?) {
   claim is_signal_in(row.record(), result.0, result.1)
 
-  center = hertz_in(row, "frequency", "frequency_unit") catch doubt {
-    return (:unknown(doubt), none)
-  }
-
-  // Like a site at 0, 0, this stands for "not known".
-  if center == 0 { return (:unknown(:gap("the frequency is 0")), none) }
-
+  center = center_in(row) catch doubt { return (:unknown(doubt), doubt_about_bandwidth(row)) }
   carrier: Fact<Emission> = :known(Emission { center, bandwidth: 0 })
   bandwidth = hertz_in(row, "bandwidth", "bandwidth_unit") catch doubt { return (carrier, doubt) }
   if bandwidth > 2 * center {
@@ -129,6 +124,19 @@ fn emission_in(row: Row) -> (Fact<Emission>, Doubt?) {
   }
 
   (:known(Emission { center, bandwidth }), none)
+}
+
+fn center_in(row: Row) -> Hertz {
+  center = hertz_in(row, "frequency", "frequency_unit")
+
+  // Like a site at 0, 0, this stands for "not known".
+  if center == 0 { fail Doubt.gap("the frequency is 0") }
+  center
+}
+
+fn doubt_about_bandwidth(row: Row) -> Doubt? {
+  _ = hertz_in(row, "bandwidth", "bandwidth_unit") catch doubt { return doubt }
+  none
 }
 
 fn hertz_in(row: Row, column: Str, unit_column: Str) -> Hertz {
