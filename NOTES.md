@@ -13,6 +13,16 @@
   if two of a row's lines each have as many separators as a whole row needs, or more. That's valid
   CSV, but it's also what two stray quotes, such as ditto marks, make of several rows, and those
   transmitters would vanish. Other cells may span lines. So may a heading, if some row doesn't.
+- **Should the radius have a margin?** Here it has none, and distance is along a sphere. So near the
+  equator, a site 99.5 km due north is dropped as too far for a radius of 100 km. Adding 0.6% to the
+  radius would keep every site that's truly inside, and a few that aren't.
+- **Was a canceled license active before it was canceled?** Here it never was, since the register
+  doesn't say when. Nor was an expired one with no expiry date. So for an old observation, their
+  transmitters are left out. They could be reviewed instead, which would make a long list.
+- **Should a table with no `expires` column, or no rows, be refused?** Here it's used. So a column
+  that's headed `expiry` is ignored, and an empty table of frequencies flags nothing, with exit code 0.
+- **Should `--sources` count transmitters?** Here it counts each way in which one reaches a range, so
+  one transmitter can take several of the places, and push another into "and N more".
 
 ## Rules that must always hold
 1. No spoiled channel is missed. If any part of a channel overlaps a signal or one of its harmonics,
@@ -60,4 +70,4 @@ The report
 - Ids are compared exactly, apart from spaces around them. A row with the wrong number of cells
   stops the run, as does an unknown setting or a passband that misses the band.
 - Lines end in LF or CR LF. A CR alone ends one if the header ends that way, and is otherwise read as
-  a space.
+  a space, unless it's between quotes.

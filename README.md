@@ -24,7 +24,8 @@ number is that of the transmitter's row in the table of frequencies.
 
 The exit code is 0 for a whole report, and 1 for a whole report in which some transmitter is up for
 review because its entries can't be read or joined. It's 2 if a file or an option can't be used,
-and 3 if the report couldn't be written.
+and 3 if the report couldn't be written, which includes a list for review on standard error. It's
+141 if the report's reader goes away, and 102 if memory runs out.
 
 ## The register
 Three UTF-8 tables, each with a header row, divided by commas, semicolons, tabs or bars. Columns may
@@ -56,9 +57,9 @@ A JSON file, such as [example/receiver.json](example/receiver.json).
 | `passband` | Optional. The `low` and `high` of what the analog filter lets through. Without it, every frequency folds in. |
 
 ## What's proved, and what's tested
-The proofs begin at a table whose separator has been chosen and whose quotes have been repaired, and
-they end at the findings that a report is printed from. They cover the calls that return, and don't
-rule out a crash.
+The proofs begin at a table whose separator has been chosen and whose quotes and line endings have
+been repaired, and they end at the findings that a report is printed from. They cover the calls that
+return, and don't rule out a crash.
 
 Proved about the register, if its tables are accepted:
 - Each row of frequencies that isn't blank becomes exactly one transmitter, with that row's signal
@@ -66,7 +67,8 @@ Proved about the register, if its tables are accepted:
   right, and add up to those rows.
 - A frequency is never rounded or guessed. It's accepted if, and only if, it's a plain decimal with a
   known unit that comes to a whole number of hertz, up to 1000 THz, and then it's exactly that number.
-  The receiver's frequencies are read exactly too, and a frequency is written in megahertz exactly.
+  A unit that's given twice has to be the same. The receiver's frequencies are read exactly too, and a
+  frequency is written in megahertz exactly.
 - A license is active if one of its rows shows that, and inactive only if all of them do, by the
   statuses and terms in NOTES.md. Otherwise it's in doubt.
 - A site's location is known if, and only if, it's listed and all its rows give the same valid place,
@@ -74,8 +76,9 @@ Proved about the register, if its tables are accepted:
 
 Proved about the findings, for any receiver and any transmitters:
 - A channel is flagged if, and only if, it overlaps the signal or a harmonic of an active transmitter
-  within the radius, directly or after folding, as far as the passband lets that through. The count
-  of flagged channels is right.
+  within the radius, directly or after folding, as far as the passband lets that through. Here a
+  signal's edges are rounded outward to whole hertz, touching counts as overlapping, and a signal with
+  no usable bandwidth is just its carrier. The count of flagged channels is right.
 - Each range is traced to just the transmitters that spoil it, by the right harmonic and route. A
   source has its transmitter's distance, and sources are ranked by harmonic, folding and distance.
 - The ranges are in order, and no two overlap or adjoin.
@@ -86,11 +89,13 @@ Proved about the findings, for any receiver and any transmitters:
   and just the channels that it would spoil, and is marked as flagged just when it's been kept.
 
 Only tested:
-- Choosing the separator, repairing quotes, noticing rows that stray quotes hide, and which files are
-  refused. Generated tables are written and read back, and the command is run on damaged files.
+- Choosing the separator, repairing quotes and line endings, noticing rows that stray quotes hide, and
+  which files are refused. Generated tables are written and read back. One with stray quotes, or one
+  with mixed line endings, has to give every row or be refused. The command is run on damaged files.
 - The distance between two places, which is compared with a second formula.
 - The receiver's other settings, and that each step is handed the right file, day and settings.
-- Line numbers, the names of holders and sites, the wording of doubts, and the exit code.
+- Line numbers, the names of holders and sites, the wording of doubts, whether a doubt is a blank or
+  damage, and the exit code.
 - How many times a range names a source, the order of sources that tie, and printing.
 
 The whole command is also compared with an independent model, on random receivers whose bands are
@@ -100,3 +105,4 @@ checks the ranges and counts for 300,000 transmitters and 10 million channels.
 
 Everything is held in memory. Two million transmitters took about 5 seconds and 1 to 2 GB, with 3
 harmonics. Memory also grows with the harmonics that get through: 20 million of them took 2.4 GB.
+Each transmitter has its own copy of its holder's and its site's names.
