@@ -353,3 +353,61 @@ test "a damaged file gives a report or a refusal" (position: u16, new_byte: u8?)
     }
   })
 }
+
+const in_march = "{inputs} --date 2026-03-01"
+const ranges_in_march = "{in_march} --format ranges"
+
+// Channel n is from 400 + n to 401 + n MHz.
+const plain_receiver = `
+  {"latitude": 49.32, "longitude": -119.62, "radius_km": 100, "band_start": "400 MHz",
+  "sample_rate": "800 MHz", "channels": 400, "harmonics": 1}
+  `
+
+// The transmitter spoils channel 50. S2 is too far, and L2 is inactive.
+fn with_one_transmitter(scene: fn()) {
+  with_example(() => {
+    write_file("r", plain_receiver)
+    write_file("s", "site_id,latitude,longitude\nS1,49.5,-119.62\nS2,55,-119.62\n")
+    write_file("l", "license_id,status\nL1,active\nL2,canceled\n")
+    write_frequencies(["L1,S1,450.5 MHz,1 kHz"])
+    scene()
+  })
+}
+
+test "a table of frequencies with no rows is refused" with scenarios {
+  text = each(
+    "license_id,site_id,frequency,bandwidth",
+    "license_id,site_id,frequency,bandwidth\n\n,,,\n",
+    "license_id,site_id,frequency,bandwidth,note\u{85}"
+      + "L1,S1,450.5 MHz,1 kHz,a\u{85}L1,S1,460.5 MHz,1 kHz,b\u{85}",
+  )
+
+  with_one_transmitter(() => {
+    write_file("f", text)
+    expect run_command("{in_march} --format {each("text", "json", "ranges")}")
+      == refusal("f: it has no rows below its header")
+  })
+}
+
+test "transmitters that are all inactive or too far give an empty report" with scenarios {
+  with_one_transmitter(() => {
+    write_frequencies(["L2,S1,450.5 MHz,1 kHz", "L1,S2,460.5 MHz,1 kHz"])
+    expect run_command(in_march) == CommandResult {
+      stdout: """
+        Ignore 0 of 400 channels on 2026-03-01, in 0 ranges.
+        Transmitters: 0 kept, 1 inactive, 1 too far, 0 in doubt.
+
+        """,
+    }
+  })
+}
+
+test "with no rows of sites or of licenses, a transmitter is reviewed" with scenarios {
+  (name, header) = each(("s", "site_id,latitude,longitude\n"), ("l", "license_id,status\n"))
+  with_one_transmitter(() => {
+    write_file(name, header)
+    outcome = run_command(in_march)
+    expect outcome.exit_code == 1
+    expect outcome.stdout.contains("not flagged, but would spoil 50")
+  })
+}
