@@ -32,6 +32,8 @@ fn refusal(message: Str) -> CommandResult {
   CommandResult { exit_code: 2, stderr: "flagger: {message}\n" }
 }
 
+fn no_rows() -> CommandResult { refusal("f: it has no rows below its header") }
+
 test "the example" with scenarios {
   with_example(() => {
     expect run_command(dated) == CommandResult { stdout: example_report }
@@ -51,7 +53,7 @@ test "the bare ranges, with the list for review on standard error" with scenario
         """,
     }
 
-    write_frequencies([])
+    write_frequencies(["L4,S1,454.025 MHz,25 kHz"])
     expect run_command("{dated} --format ranges") == CommandResult { stdout: "\n" }
   })
 }
@@ -299,6 +301,11 @@ test "matches a simple model" (telescope: SmallReceiver, rows: List<SmallRow>) w
     write_frequencies(lines.map(line => line[..]))
 
     outcome = run_command("{dated} --format ranges")
+    if rows.is_empty() {
+      expect outcome == no_rows()
+      return
+    }
+
     expect outcome.exit_code == 0
     expect outcome.stdout == model_ranges(telescope, rows)
     for index, row in rows {
@@ -317,8 +324,16 @@ test "matches the full model, from hertz to terahertz" (seed: Int) with scenario
       write_file("r", sample.receiver_file())
       write_file("f", sample.frequencies_file())
 
-      found = model.findings(sample)
       command = "{dated} --sources {sample.max_sources}"
+      if sample.rows.is_empty() {
+        for format in ["text", "json", "ranges"] {
+          expect run_command("{command} --format {format}") == no_rows()
+        }
+
+        continue
+      }
+
+      found = model.findings(sample)
       outcome = CommandResult {
         exit_code: if found.damaged == 0 { 0 } else { 1 },
         stderr: model_reports.complaint(found),
@@ -384,8 +399,7 @@ test "a table of frequencies with no rows is refused" with scenarios {
 
   with_one_transmitter(() => {
     write_file("f", text)
-    expect run_command("{in_march} --format {each("text", "json", "ranges")}")
-      == refusal("f: it has no rows below its header")
+    expect run_command("{in_march} --format {each("text", "json", "ranges")}") == no_rows()
   })
 }
 

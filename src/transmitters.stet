@@ -70,6 +70,9 @@ pub fn join(text: Str, licenses: Licenses, sites: Sites, telescope: Location) ->
     result.size == records.size and every at, each in result { each.comes_from(records[at]) }
   }
 
+  // A table with no rows wasn't written or read in full, and would pass for an all-clear.
+  claim if succeeds { records.size > 0 }
+
   claim if succeeds {
     every each in result {
       each.has_license(licenses.find(each.license_id))
