@@ -19,8 +19,8 @@
 - **Was a canceled license active before it was canceled?** Here it never was, since the register
   doesn't say when. Nor was an expired one with no expiry date. So for an old observation, their
   transmitters are left out. They could be reviewed instead, which would make a long list.
-- **Should a table with no `expires` column, or no rows, be refused?** Here it's used. So a column
-  that's headed `expiry` is ignored, and an empty table of frequencies flags nothing, with exit code 0.
+- **Should a table with no `expires` column be refused?** Here it's used. So a column that's headed
+  `expiry` is ignored.
 - **Should `--sources` count transmitters?** Here it counts each way in which one reaches a range, so
   one transmitter can take several of the places, and push another into "and N more".
 
@@ -33,6 +33,7 @@
    with no known location is listed for review.
 5. A frequency is never rounded or guessed. It's the same whole number of hertz in any unit.
 6. The list is compact. Its ranges are in order, and no two overlap or adjoin.
+7. A report is never made from a table of frequencies that has no rows.
 
 ## Other rules
 Licenses
@@ -67,6 +68,8 @@ The report
   review makes it 1, even beside a blank cell. So does a site whose rows differ, even if one is blank.
 - Sources are ordered by lowest harmonic, then direct before folded, then nearest. Power isn't used.
   A transmitter that reaches a range in two ways is named, and counted, twice.
+- Transmitters that are all inactive or too far give an empty report, with exit code 0. A table of
+  sites or of licenses may have just its header.
 - Ids are compared exactly, apart from spaces around them. A row with the wrong number of cells
   stops the run, as does an unknown setting or a passband that misses the band.
 - Lines end in LF or CR LF. A CR alone ends one if the header ends that way, and is otherwise read as

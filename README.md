@@ -30,6 +30,8 @@ and 3 if the report couldn't be written, which includes a list for review on sta
 ## The register
 Three UTF-8 tables, each with a header row, divided by commas, semicolons, tabs or bars. Columns may
 be in any order and case, and others are ignored. Each row of frequencies is one transmitter.
+A table of frequencies with no rows, blank ones aside, is refused, since it would pass for an
+all-clear.
 
 | Table | Required columns | Optional columns |
 |-|-|-|
@@ -64,7 +66,7 @@ return, and don't rule out a crash.
 Proved about the register, if its tables are accepted:
 - Each row of frequencies that isn't blank becomes exactly one transmitter, with that row's signal
   and the license and site that it names. The counts of kept, inactive, too far and in doubt are each
-  right, and add up to those rows.
+  right, and add up to those rows. There's at least one such row.
 - A frequency is never rounded or guessed. It's accepted if, and only if, it's a plain decimal with a
   known unit that comes to a whole number of hertz, up to 1000 THz, and then it's exactly that number.
   A unit that's given twice has to be the same. The receiver's frequencies are read exactly too, and a

@@ -403,6 +403,13 @@ test "a table of frequencies with no rows is refused" with scenarios {
   })
 }
 
+test "so is one with no header either" with scenarios {
+  with_one_transmitter(() => {
+    write_file("f", each("", "\u{feff}", "\r\n \n"))
+    expect run_command(in_march) == refusal("f: it's empty, so it has no rows")
+  })
+}
+
 test "transmitters that are all inactive or too far give an empty report" with scenarios {
   with_one_transmitter(() => {
     write_frequencies(["L2,S1,450.5 MHz,1 kHz", "L1,S2,460.5 MHz,1 kHz"])

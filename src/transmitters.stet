@@ -2,6 +2,7 @@
 import ./delimited { Record, Row, Table }
 import ./fact { Doubt, Fact }
 import ./hertz { Hertz }
+import ./input { Unusable }
 import ./licenses { License, Licenses }
 import ./location { Location }
 import ./prediction { Emission }
@@ -80,15 +81,22 @@ pub fn join(text: Str, licenses: Licenses, sites: Sites, telescope: Location) ->
     }
   }
 
+  if text.trim_prefix("\u{feff}").is_blank() {
+    fail Unusable { message: "it's empty, so it has no rows" }
+  }
+
   var joined = List<Transmitter>()
   source = Table(text, "license_id")
   var rows = source.rows(required_columns, ["frequency_unit", "bandwidth_unit"])
   loop {
     invariant joined.size <= records.size and rows.remaining() == records[joined.size..]
 
-    if not rows.next() { return joined }
+    if not rows.next() { break }
     joined.push(transmitter_in(rows.current(), licenses, sites, telescope))
   }
+
+  if joined.is_empty() { fail Unusable { message: "it has no rows below its header" } }
+  joined
 }
 
 fn transmitter_in(row: Row, licenses: Licenses, sites: Sites, telescope: Location) -> Transmitter {
