@@ -432,3 +432,22 @@ test "with no rows of sites or of licenses, a transmitter is reviewed" with scen
     expect outcome.stdout.contains("not flagged, but would spoil 50")
   })
 }
+
+test "a column of dates under a near name is refused" with scenarios {
+  with_one_transmitter(() => {
+    write_file("l", "license_id,status,expiry\nL1,expired,2026-06-30\n")
+    expect run_command(ranges_in_march)
+      == refusal(`l: there's a heading "expiry", but no column is named expires`)
+
+    write_file("l", "license_id,status,License Start Date,expires\nL1,active,2026-04-01,2030-01-01")
+    expect run_command(ranges_in_march)
+      == refusal(`l: there's a heading "License Start Date", but no column is named starts`)
+  })
+}
+
+test "a near name is ignored if the proper column is there too" with scenarios {
+  with_one_transmitter(() => {
+    write_file("l", "license_id,status,expiry_reason,Expires\nL1,expired,not renewed,2026-06-30\n")
+    expect run_command(ranges_in_march) == CommandResult { stdout: "50\n" }
+  })
+}
