@@ -1,3 +1,6 @@
+import random { Rng }
+import ./input { Unusable }
+
 // Each row is a status, a start and an expiry of one license. The day is 2027-01-08.
 fn activity(rows: [Str]) -> Fact<Bool> {
   day = Date.of(2027, 1, 8) else panic("that's a date")
@@ -42,4 +45,58 @@ test "of several rows, an active one wins, and then one that's in doubt" {
 
 test "a row with a blank status doesn't hide a damaged one" {
   expect activity(each([",,", "dormant,,"], ["dormant,,", ",,"])) is :unknown(:damage(_))
+}
+
+// Each column has a date that would put the license out of its term.
+table Column | written: Str | cell: Str    | stands_for: Str? {
+  starts     | "starts"     | "2030-01-01" | none
+  expires    | "expires"    | "2020-01-01" | none
+  near_start | "start"      | "2030-01-01" | "starts"
+  near_end   | "expir"      | "2020-01-01" | "expires"
+  valid_to   | "valid_to"   | "2020-01-01" | none
+  station    | "station"    | "2030-01-01" | none
+  export     | "export"     | "2020-01-01" | none
+}
+
+fn Column.draw_heading(self, edit rng: Rng) -> Text {
+  var heading: Text = @written
+  if @stands_for is not none {
+    before = rng.choice(["", "re", "License ", "date_of_", "é"]) else panic("there are five")
+    after = rng.choice(["", "y", "ed", "ation Date", "s_on"]) else panic("there are five")
+    heading = "{before}{heading}{after}"
+  }
+
+  var mixed = ""
+  for char in heading.chars {
+    mixed.add(if rng.chance(0.5) { "{char}".upper_ascii() } else { "{char}" })
+  }
+
+  mixed
+}
+
+test "dates are read from their own columns, and never lost under a near name" (seed: Int) {
+  day = Date.of(2027, 1, 8) else panic("that's a date")
+  var rng = random.new(seed), columns = List<Column>()
+  for column in Column.all {
+    if rng.chance(0.5) { columns.insert(rng.between(0, columns.size), column) }
+  }
+
+  var header = "status", row = "active", refusals = List<Text>()
+  for column in columns {
+    heading = column.draw_heading(edit rng)
+    header.add(", {heading}")
+    row.add(",{column.cell}")
+    if column.stands_for is some(wanted) and not columns.any(other => other.written == wanted) {
+      refusals.push("there's a heading \"{heading}\", but no column is named {wanted}")
+    }
+  }
+
+  found = parse("{header},license_id\n{row},L1\n", day) catch Unusable(e) {
+    expect refusals.has(e.message)
+    return
+  }
+
+  expect refusals == []
+  term = [Column.starts, Column.expires].map(date => if columns.has(date) { date.cell } else { "" })
+  expect found.find("L1").is_active == activity(["active,{term.join(",")}"])
 }
