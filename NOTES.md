@@ -19,8 +19,6 @@
 - **Was a canceled license active before it was canceled?** Here it never was, since the register
   doesn't say when. Nor was an expired one with no expiry date. So for an old observation, their
   transmitters are left out. They could be reviewed instead, which would make a long list.
-- **Should a table with no `expires` column be refused?** Here it's used. So a column that's headed
-  `expiry` is ignored.
 - **Should `--sources` count transmitters?** Here it counts each way in which one reaches a range, so
   one transmitter can take several of the places, and push another into "and N more".
 
@@ -44,6 +42,8 @@ Licenses
   be flagged.
 - An unreadable date, or a term that ends before it starts, puts a license in doubt, unless its
   status isn't in force. A status that's not listed here does too, unless the day is outside the term.
+- A heading that's near `expires` or `starts` is ignored if the proper column is there. Otherwise it
+  stops the run, even if the table has no rows, and the message names it and the column that's wanted.
 - A license with several rows is active if any row is, and otherwise in doubt if any row is.
 
 Sites

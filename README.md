@@ -39,6 +39,10 @@ all-clear.
 | licenses | `license_id`, `status` | `holder`, `starts`, `expires` |
 | frequencies | `license_id`, `site_id`, `frequency`, `bandwidth` | `frequency_unit`, `bandwidth_unit` |
 
+The table of licenses is refused if it has no `expires` column and a heading contains "expir", in any
+case, or if it has no `starts` column and a heading contains "start". Rename that column. Other
+headings, such as `valid_to`, are still ignored, along with their dates. A table needn't have dates.
+
 Coordinates are decimal degrees north and east, and dates are YYYY-MM-DD. A frequency is the
 signal's center. It and the bandwidth each need a unit (Hz, kHz, MHz, GHz or THz), in the cell, as
 in `98.5 MHz`, or in the unit column. [NOTES.md](NOTES.md) has the statuses and the finer rules.

@@ -107,7 +107,10 @@ spec fn lines_left(reader: csv.Reader) -> List<List<List<u8>>> {
   csv.table_of(reader.remaining(), reader.separator_byte())
 }
 
-pub fn Table.rows(self, required: [Str], optional: [Str]) -> Rows {
+// A heading that contains `stem`, in any case, may be meant as this optional column.
+pub data NearName { stem: Str, column: Str }
+
+pub fn Table.rows(self, required: [Str], optional: [Str], near_names: [NearName] = []) -> Rows {
   from self
   claim if succeeds { result.remaining() == @records() }
 
@@ -120,6 +123,7 @@ pub fn Table.rows(self, required: [Str], optional: [Str]) -> Rows {
 
   // A stray quote in the header changes its width too, so only a row of one line can confirm that.
   if spans_lines(rows.reader.row) and not rows.has_one_line_row() { fail runs_on(rows.reader.line) }
+  check_near_names(rows.reader.row, rows.names, near_names)
   rows
 }
 
@@ -199,5 +203,17 @@ fn check_columns(names: [Text], required: [Str], optional: [Str]) {
 
   if required.first_where(name => not names.has(name)) is some(missing) {
     fail Unusable { message: "no column is named {missing}" }
+  }
+}
+
+// To ignore such a heading would lose its cells without a word, and to use it would be a guess.
+fn check_near_names(headings: [Text], names: [Text], near_names: [NearName]) {
+  for near in near_names {
+    if names.has(near.column) { continue }
+    if headings.first_where(each => each.lower_ascii().contains(near.stem)) is some(heading) {
+      fail Unusable {
+        message: "there's a heading \"{heading.trim()}\", but no column is named {near.column}",
+      }
+    }
   }
 }

@@ -1,6 +1,6 @@
 // The register's table of licenses, which says who may transmit on the day of the observation.
 import time { Date }
-import ./delimited { Record, Row, Table }
+import ./delimited { NearName, Record, Row, Table }
 import ./fact { Doubt, Fact }
 
 pub data License { holder: Text, is_active: Fact<Bool> }
@@ -65,6 +65,11 @@ spec fn is_listed(records: [Record], id: [u8]) -> Bool {
   any record in records { record.cell("license_id") == id }
 }
 
+const near_names = [
+  NearName { stem: "expir", column: "expires" },
+  NearName { stem: "start", column: "starts" },
+]
+
 pub fn parse(text: Str, day: Date) -> Licenses {
   spec records = Table(text, "license_id").records()
   claim if succeeds {
@@ -79,7 +84,7 @@ pub fn parse(text: Str, day: Date) -> Licenses {
 
   var by_id = Map<Text, License>()
   source = Table(text, "license_id")
-  var rows = source.rows(["license_id", "status"], ["holder", "starts", "expires"])
+  var rows = source.rows(["license_id", "status"], ["holder", "starts", "expires"], near_names)
   spec var done = 0
   loop {
     invariant 0 <= done <= records.size and rows.remaining() == records[done..]
