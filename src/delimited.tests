@@ -101,6 +101,40 @@ test "a heading can't hide rows by changing the table's width" {
   }
 }
 
+test "stray quotes can't make one row of two that a CR alone divides" {
+  text = each(
+    "x,site_id,y\n\",1,\"\r\",2,\n",
+    "x,y,site_id,z\n\",,1,\"\r\",old\rmast,2,\n",
+    "site_id,x,y\n1,\"a\nb\",\r\"2,x,y\"\n",
+  )
+
+  expect rows(text.replace(",", each(",", "\t")).replace("\n", each("\n", "\r\n"))) fails Unusable {
+    message: "line 2: a CR alone divides what look like two rows",
+  }
+}
+
+test "nor do two such rows confirm the width of a heading that hides a third" {
+  expect rows("site_id,a,\"b\n1\",,\n2,,\r3,,\n") fails Unusable {
+    message: "line 1: a quoted cell runs on into what looks like another row",
+  }
+}
+
+test "a CR in a note doesn't let stray quotes hide the note's line" {
+  expect rows("site_id,a,b,c\n1,\",old\rmast,x\n2,\",a,b\n") fails Unusable {
+    message: "line 2: a quoted cell runs on into what looks like another row",
+  }
+}
+
+test "a CR alone in a note is a space, unless it's between quotes" {
+  expect rows("site_id,name,x\n1,old\rmast,\"a,b,c\"\r\r\n \r \n2,\"a\rb,\rc,\",\n")
+    == ["2:1:old mast", "4:2:a\rb,\rc,"]
+  expect rows("site_id,\"Power\n(kW)\",name\n1,,old\rmast\n") == ["3:1:old mast"]
+}
+
+test "a CR after a heading of several lines ends a line" {
+  expect rows("site_id,\"Power\n(kW)\"\r1,\r2,\n3,\r4,\n") == ["3:1:", "4:2:", "5:3:", "6:4:"]
+}
+
 test "a cell may still have several lines" {
   expect rows("site_id,name\n1,\"Hill,\nnorth\"\n3,c\n") == ["2:1:Hill,\nnorth", "4:3:c"]
   expect rows("site_id,x,y,name\n2,,,\"Lake\nby the road, left, up\"\n")

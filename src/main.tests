@@ -451,3 +451,26 @@ test "a near name is ignored if the proper column is there too" with scenarios {
     expect run_command(ranges_in_march) == CommandResult { stdout: "50\n" }
   })
 }
+
+test "stray quotes can't hide a row that follows a CR alone" with scenarios {
+  with_one_transmitter(() => {
+    write_file(
+      "f",
+      "note,license_id,site_id,frequency,bandwidth,remark\n"
+        + "\",L1,S1,450.5 MHz,1 kHz,\"\r\",L1,S1,460.5 MHz,1 kHz,x\n",
+    )
+    expect run_command(ranges_in_march)
+      == refusal("f: line 2: a CR alone divides what look like two rows")
+  })
+}
+
+test "a CR alone in an ordinary note doesn't divide its row" with scenarios {
+  with_one_transmitter(() => {
+    write_file(
+      "f",
+      "license_id,site_id,frequency,bandwidth,note\n"
+        + "L1,S1,450.5 MHz,1 kHz,old\rmast\nL1,S1,460.5 MHz,1 kHz,x\n",
+    )
+    expect run_command(ranges_in_march) == CommandResult { stdout: "50,60\n" }
+  })
+}
