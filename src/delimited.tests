@@ -257,4 +257,40 @@ test "whatever its line endings, a table is refused or gives every row" (lines: 
   if endings.size == 1 { expect found == expected }
 }
 
+// Every row is meant as one line, with its id in any column. A CR alone may end any of the lines,
+// or else be in any of the notes.
+test "with stray quotes and CRs together, a table is refused or gives every row" (seed: Int) {
+  (endings, note) = each((Ending.all[..], "mast"), (Ending.all[..2], "old\rmast"))
+  var rng = random.new(seed)
+  for _ in 0..300 {
+    width = rng.between(2, 4)
+    id_column = rng.below(width)
+    var text: Text = if rng.chance(0.2) { "\n" } else { "" }
+    var expected = List<Text>(), is_sound = true
+    for line in 1..=rng.between(2, 4) {
+      var cells = List<Text>()
+      for _ in 1..width {
+        is_unclosed = rng.chance(if line == 1 { 0.1 } else { 0.5 })
+        cell = rng.choice(if is_unclosed { unclosed_cells[..] } else { plain_cells[..] })
+        is_note = line > 1 and rng.chance(0.2)
+        cells.push(if is_note { note } else { cell else panic("there are several") })
+        if is_unclosed and not is_note { is_sound = false }
+      }
+
+      cells.insert(id_column, if line == 1 { "site_id" } else { "S{line}" })
+      ending = rng.choice(endings) else panic("there are several")
+      if ending == :cr { is_sound = false }
+      text.add(cells.join(",") + ending.written)
+      if line > 1 { expected.push("S{line}:") }
+    }
+
+    found = rows(text) catch _ {
+      expect (text, is_sound) == (text, false)
+      continue
+    }
+
+    expect (text, found.map(without_line)) == (text, expected)
+  }
+}
+
 fn without_line(row: Text) -> Text { row.cut(':').1 else panic("a row has a line") }
