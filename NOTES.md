@@ -12,7 +12,8 @@
 - **May a quoted cell span lines that each look like a whole row?** Here it may not: the run stops
   if two of a row's lines each have as many separators as a whole row needs, or more. That's valid
   CSV, but it's also what two stray quotes, such as ditto marks, make of several rows, and those
-  transmitters would vanish. Other cells may span lines. So may a heading, if some row doesn't.
+  transmitters would vanish. Other cells may span lines. So may a heading, if some row doesn't,
+  and has no CR alone with separators on both sides.
 - **Should the radius have a margin?** Here it has none, and distance is along a sphere. So near the
   equator, a site 99.5 km due north is dropped as too far for a radius of 100 km. Adding 0.6% to the
   radius would keep every site that's truly inside, and a few that aren't.
@@ -73,4 +74,5 @@ The report
 - Ids are compared exactly, apart from spaces around them. A row with the wrong number of cells
   stops the run, as does an unknown setting or a passband that misses the band.
 - Lines end in LF or CR LF. A CR alone ends one if the header ends that way, and is otherwise read as
-  a space, unless it's between quotes.
+  a space, unless it's between quotes. A CR that ends no line stops the run if its row has enough
+  separators for a whole row on each side of it, counting those between quotes.

@@ -96,8 +96,8 @@ Proved about the findings, for any receiver and any transmitters:
 
 Only tested:
 - Choosing the separator, repairing quotes and line endings, noticing rows that stray quotes hide, and
-  which files are refused. Generated tables are written and read back. One with stray quotes, or one
-  with mixed line endings, has to give every row or be refused. The command is run on damaged files.
+  which files are refused. Generated tables are written and read back. One with stray quotes, mixed
+  line endings or both has to give every row or be refused. The command is run on damaged files.
 - The distance between two places, which is compared with a second formula.
 - The receiver's other settings, and that each step is handed the right file, day and settings.
 - Line numbers, the names of holders and sites, the wording of doubts, whether a doubt is a blank or

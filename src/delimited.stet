@@ -5,7 +5,11 @@ import ./input { Unusable }
 const line_breaks = ascii_set("\r\n")
 
 // A table's text as strict CSV, with any stray quotes and line endings repaired.
-pub type Table { text: Text, separator: csv.Separator }
+pub type Table { text: Text, separator: csv.Separator, lone_crs: LoneCrs }
+
+// Where the file had a CR that ends no line, since the repair may have made it a space. Under a
+// line's number, each of its CRs is given as the count of the line's separators before it.
+type LoneCrs = Map<Int, List<Int>>
 
 // `key` is a column that the table has to have.
 pub fn Table.new(text: Str, key: Str) -> Table {
@@ -20,7 +24,26 @@ pub fn Table.new(text: Str, key: Str) -> Table {
 fn repaired(text: Str, key: Str) -> Table {
   separator = separator_of(text, key)
   leniency = csv.Leniency { quotes: :allow_stray, trim_around_quotes: true, allow_lone_cr: true }
-  Table { text: csv.repair(text, separator, leniency), separator }
+  strict = csv.repair(text, separator, leniency)
+  Table { lone_crs: find_lone_crs(text, strict, separator), text: strict, separator }
+}
+
+fn find_lone_crs(written: Str, strict: Str, separator: csv.Separator) -> LoneCrs {
+  var found = LoneCrs()
+  if written.count("\r") == written.count("\r\n") { return found }
+
+  // If the repair added lines, it took the CRs for line endings.
+  if strict.count("\n") != written.count("\n") { return found }
+
+  for index, line in written.lines() {
+    var before = 0
+    for byte in line.bytes {
+      if byte == separator { before += 1 }
+      if byte == '\r' { found.get_or_insert(index + 1, []).push(before) }
+    }
+  }
+
+  found
 }
 
 // Whether the first line that isn't empty ends in a CR alone, as on old Macs.
@@ -92,7 +115,12 @@ pub fn Row.cell(self, column: Str) -> Str {
   }
 }
 
-pub type Rows { reader: csv.Reader, separator: csv.Separator, names: List<Text> }
+pub type Rows {
+  reader: csv.Reader,
+  separator: csv.Separator,
+  lone_crs: read LoneCrs,
+  names: List<Text>,
+}
   claim not @reader.is_exact()
 
 pub spec fn Rows.record(self) -> Record {
@@ -119,10 +147,11 @@ pub fn Table.rows(self, required: [Str], optional: [Str], near_names: [NearName]
 
   names = reader.row.map(heading => column_name(heading))
   check_columns(names, required, optional)
-  rows = Rows { reader, separator: @separator, names }
+  rows = Rows { reader, separator: @separator, lone_crs: @lone_crs, names }
 
   // A stray quote in the header changes its width too, so only a row of one line can confirm that.
   if spans_lines(rows.reader.row) and not rows.has_one_line_row() { fail runs_on(rows.reader.line) }
+  rows.check_lone_crs()
   check_near_names(rows.reader.row, rows.names, near_names)
   rows
 }
@@ -130,7 +159,7 @@ pub fn Table.rows(self, required: [Str], optional: [Str], near_names: [NearName]
 fn Rows.has_one_line_row(self) -> Bool {
   var ahead = copy self
   while ahead.next() {
-    if not spans_lines(ahead.reader.row) { return true }
+    if not spans_lines(ahead.reader.row) and ahead.separators_around_cr() == 0 { return true }
   }
 
   false
@@ -162,8 +191,38 @@ pub fn Rows.next(edit self) -> Bool {
       fail Unusable { message: "line {@reader.line}: {found}, but the header has {@names.size}" }
     }
 
+    @check_lone_crs()
     return true
   }
+}
+
+// Two rows with a CR alone between them have too many cells for one, unless stray quotes take in
+// the extra separators. The sign is that each side of the CR has enough separators for a whole row.
+fn Rows.check_lone_crs(self) {
+  if @separators_around_cr() >= max(@names.size - 1, 1) {
+    fail Unusable { message: "line {@reader.line}: a CR alone divides what look like two rows" }
+  }
+}
+
+// The most separators that this row has on both sides of a CR alone, counting those between quotes.
+fn Rows.separators_around_cr(self) -> Int {
+  if @lone_crs.is_empty() { return 0 }
+  if not @lone_crs.has(@reader.line) and not spans_lines(@reader.row) { return 0 }
+
+  separator = "{Char(@separator)}"
+  text = @reader.row.join(separator)
+  total = text.count(separator)
+  var most = 0, on_earlier_lines = 0
+  for offset, line in text.split('\n') {
+    for on_this_line in @lone_crs.get(@reader.line + offset) else [] {
+      before = on_earlier_lines + on_this_line
+      most = max(most, min(before, total - before))
+    }
+
+    on_earlier_lines += line.count(separator)
+  }
+
+  most
 }
 
 fn advance(edit reader: csv.Reader, separator: csv.Separator) -> Bool {
@@ -180,12 +239,15 @@ fn advance(edit reader: csv.Reader, separator: csv.Separator) -> Bool {
 
 // Two stray quotes, such as ditto marks, turn all that's between them into one cell. That's valid
 // CSV, and would lose rows without a word. The sign is that two of the row's lines each have enough
-// separators for a whole row, counting those between quotes.
+// separators for a whole row, counting those between quotes. A CR there may have ended a line, or
+// been part of a note, so both readings are tried.
 fn hides_rows(cells: [Text], separator: csv.Separator) -> Bool {
   if not spans_lines(cells) { return false }
 
-  lines = cells.join("{Char(separator)}").split_in(line_breaks).list()
-  lines.count(line => line.split(separator).count() >= cells.size) >= 2
+  text = cells.join("{Char(separator)}")
+  [text.split_in(line_breaks).list(), text.lines()].any(lines => {
+    lines.count(line => line.split(separator).count() >= cells.size) >= 2
+  })
 }
 
 fn spans_lines(cells: [Text]) -> Bool { cells.any(cell => cell.find_in(line_breaks) is not none) }

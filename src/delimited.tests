@@ -106,9 +106,16 @@ test "stray quotes can't make one row of two that a CR alone divides" {
     "x,site_id,y\n\",1,\"\r\",2,\n",
     "x,y,site_id,z\n\",,1,\"\r\",old\rmast,2,\n",
     "site_id,x,y\n1,\"a\nb\",\r\"2,x,y\"\n",
+    "site_id,x,y\n1,,\"\r2,old\rmast,\"\n",
   )
 
   expect rows(text.replace(",", each(",", "\t")).replace("\n", each("\n", "\r\n"))) fails Unusable {
+    message: "line 2: a CR alone divides what look like two rows",
+  }
+}
+
+test "nor of the header and a row" {
+  expect rows("\nsite_id,\"a\nb\",\r\"1,x,y\"\n2,x,y\n") fails Unusable {
     message: "line 2: a CR alone divides what look like two rows",
   }
 }
@@ -126,8 +133,8 @@ test "a CR in a note doesn't let stray quotes hide the note's line" {
 }
 
 test "a CR alone in a note is a space, unless it's between quotes" {
-  expect rows("site_id,name,x\n1,old\rmast,\"a,b,c\"\r\r\n \r \n2,\"a\rb,\rc,\",\n")
-    == ["2:1:old mast", "4:2:a\rb,\rc,"]
+  expect rows("site_id,name,x\n1,old\rmast,\"a,b,c\"\r\r\n \r \n2,\"a,\rb\rc\",\n")
+    == ["2:1:old mast", "4:2:a,\rb\rc"]
   expect rows("site_id,\"Power\n(kW)\",name\n1,,old\rmast\n") == ["3:1:old mast"]
 }
 
@@ -258,15 +265,15 @@ test "whatever its line endings, a table is refused or gives every row" (lines: 
 }
 
 // Every row is meant as one line, with its id in any column. A CR alone may end any of the lines,
-// or else be in any of the notes.
+// and be in any of the notes unless the header ends that way.
 test "with stray quotes and CRs together, a table is refused or gives every row" (seed: Int) {
-  (endings, note) = each((Ending.all[..], "mast"), (Ending.all[..2], "old\rmast"))
+  endings = each(Ending.all[..], Ending.all[..2])
   var rng = random.new(seed)
   for _ in 0..300 {
     width = rng.between(2, 4)
     id_column = rng.below(width)
     var text: Text = if rng.chance(0.2) { "\n" } else { "" }
-    var expected = List<Text>(), is_sound = true
+    var expected = List<Text>(), is_sound = true, note: Str = "old\rmast"
     for line in 1..=rng.between(2, 4) {
       var cells = List<Text>()
       for _ in 1..width {
@@ -280,6 +287,7 @@ test "with stray quotes and CRs together, a table is refused or gives every row"
       cells.insert(id_column, if line == 1 { "site_id" } else { "S{line}" })
       ending = rng.choice(endings) else panic("there are several")
       if ending == :cr { is_sound = false }
+      if ending == :cr and line == 1 { note = "mast" }
       text.add(cells.join(",") + ending.written)
       if line > 1 { expected.push("S{line}:") }
     }
