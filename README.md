@@ -47,6 +47,13 @@ Coordinates are decimal degrees north and east, and dates are YYYY-MM-DD. A freq
 signal's center. It and the bandwidth each need a unit (Hz, kHz, MHz, GHz or THz), in the cell, as
 in `98.5 MHz`, or in the unit column. [NOTES.md](NOTES.md) has the statuses and the finer rules.
 
+**A canceled license is inactive on every date,** since the register doesn't say when it was
+canceled. So its transmitters aren't flagged even for an old observation, when they may have been on
+the air.
+
+Stray quotes that would hide a row stop the run, provided that each row is on one line. If a row also
+has a quoted cell of several lines, they can make valid CSV in which a hidden row isn't noticed.
+
 ## The receiver
 A JSON file, such as [example/receiver.json](example/receiver.json).
 
@@ -61,6 +68,9 @@ A JSON file, such as [example/receiver.json](example/receiver.json).
 | `channel_order` | Optional. `"ascending"`, the default, or `"descending"` if channel 0 is at the top. |
 | `channel_alignment` | Optional. `"edge"`, the default, or `"center"` if channel 0 is centered on the band's edge, as an FFT's first bin is. |
 | `passband` | Optional. The `low` and `high` of what the analog filter lets through. Without it, every frequency folds in. |
+
+**The radius has no margin.** Distance is along a sphere, so near the equator a site 99.5 km due north
+is dropped as too far for a radius of 100 km. Add 0.6% to the radius to be sure of every site inside it.
 
 ## What's proved, and what's tested
 The proofs begin at a table whose separator has been chosen and whose quotes and line endings have
@@ -97,7 +107,8 @@ Proved about the findings, for any receiver and any transmitters:
 Only tested:
 - Choosing the separator, repairing quotes and line endings, noticing rows that stray quotes hide, and
   which files are refused. Generated tables are written and read back. One with stray quotes, mixed
-  line endings or both has to give every row or be refused. The command is run on damaged files.
+  line endings or both has to give every row or be refused. Tables of licenses are generated with
+  proper, near and unrelated headings. The command is run on damaged files.
 - The distance between two places, which is compared with a second formula.
 - The receiver's other settings, and that each step is handed the right file, day and settings.
 - Line numbers, the names of holders and sites, the wording of doubts, whether a doubt is a blank or
