@@ -2,15 +2,18 @@
 
 ## Rules that must always hold
 1. No spoiled channel is missed. If any part of a channel overlaps a signal or one of its harmonics,
-   directly or after folding, the channel is flagged.
-2. No clean channel is thrown away. Every flagged channel overlaps a predicted signal.
+   directly or after folding, the channel is flagged. A threshold drops only the signals and harmonics
+   that are known to be below it, and raising it never flags a new channel.
+2. No clean channel is thrown away. Every flagged channel overlaps a predicted signal that isn't known
+   to be below the threshold.
 3. Every flagged range names the transmitters that spoil it, and no others.
 4. No transmitter vanishes. Every row of frequencies is counted, or the run stops and says why. A
-   transmitter is left out only if it's known to be inactive or too far away. One with no known
-   location is listed for review.
+   transmitter is left out only if it's known to be inactive, too far away or too weak. One with no
+   known location is listed for review.
 5. A frequency is never rounded or guessed. It's the same whole number of hertz in any unit.
 6. The list is compact. Its ranges are in order, and no two overlap or adjoin.
 7. A report is never made from a table of frequencies that has no rows.
+8. Without a threshold, the columns of power and the harmonics' losses change nothing in a report.
 
 ## Other rules
 Licenses
@@ -46,16 +49,32 @@ Frequencies
 - Centered channels end half a channel short of the band's far edge, and what lands past them flags
   nothing.
 
+Power and levels, with a threshold
+- A power's unit may be in both its cell and its column if they agree. A blank power is unknown,
+  whatever its unit's column says. A bare 0 with no unit is damaged, as is -0 W, and so is a power with
+  a plus sign, a comma or an exponent. Exactly -100 and 100 dBW are in range, in any unit.
+- A level is worked out from the distance to the nearest meter. One that's less than 10^-10 dB below a
+  tenth goes up to the tenth after that, so that an error in the arithmetic can't round it down.
+- The threshold and the losses go by their values, so -150.00 is -150.0, and -150.05 is refused. Each
+  has to be within about 9 * 10^17 of 0. Bad losses are refused even without a threshold.
+- Losses needn't rise, so harmonic 3 can be flagged when harmonic 2 isn't.
+- A transmitter is too weak if its own level is below the threshold, unless it's inactive or too far.
+  It's then never reviewed. Any other is counted as it would be without a threshold, even if all that
+  reaches the band is too weak to flag.
+- A damaged power is the last reason in an entry for review. By itself, it leaves the transmitter kept
+  and flagged at any level. A blank power or one of zero watts is no reason for review.
+
 The report
 - A transmitter in doubt, such as one with no known location, is reviewed and not flagged, even if it
   would spoil no channel. Its entry gives the channels that it would spoil.
 - A blank cell, a site at 0, 0 or a frequency of 0 leaves the exit code at 0. Any other reason for
   review makes it 1, even beside a blank cell. So does a site whose rows differ, even if one is blank.
-- Sources are ordered by lowest harmonic, then direct before folded, then nearest. Power isn't used.
+- Sources are ordered by lowest harmonic, then direct before folded, then nearest. With a threshold,
+  those of unknown level come first and then the strongest, and that order only settles ties.
   A transmitter that reaches a range in two ways is named, and counted, twice. So it takes two of the
   places that `--sources` allows.
-- Transmitters that are all inactive or too far give an empty report, with exit code 0. A table of
-  sites or of licenses may have just its header.
+- Transmitters that are all inactive, too far or too weak give an empty report, with exit code 0. A
+  table of sites or of licenses may have just its header.
 
 The files
 - Ids are compared exactly, apart from spaces around them. A row with the wrong number of cells
