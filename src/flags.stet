@@ -1,10 +1,10 @@
 // Gathers the hits of many transmitters into a compact list of channel ranges.
 part proofs/flags
 
-import ./prediction { Emission, Hit, Route, Tuning }
+import ./prediction { Arrival, Hit, Route, Tuning }
 import ./span { Span }
 
-// `source` is a position in the list of emissions that was given to `flag`.
+// `source` is a position in the list of arrivals that was given to `flag`.
 pub data Cause { source: Size, hit: Hit }
 pub data FlaggedRange { channels: Span, causes: List<Cause> }
 
@@ -12,9 +12,9 @@ pub spec fn is_flagged(ranges: [FlaggedRange], channel: Int) -> Bool {
   any range in ranges { range.channels.has(channel) }
 }
 
-pub spec fn is_spoiled(tuning: Tuning, emissions: [Emission], channel: Int) -> Bool {
-  any source in 0..emissions.size {
-    any route: Route { tuning.spoils(emissions[source], route, channel) }
+pub spec fn is_spoiled(tuning: Tuning, arrivals: [Arrival], channel: Int) -> Bool {
+  any source in 0..arrivals.size {
+    any route: Route { tuning.spoils(arrivals[source], route, channel) }
   }
 }
 
@@ -55,26 +55,26 @@ pub spec fn count_flagged(ranges: [FlaggedRange], channel_count: Int) -> Int {
   range_list(0, channel_count).count(channel => is_flagged(ranges, channel))
 }
 
-pub fn flag(tuning: Tuning, emissions: [Emission]) -> List<FlaggedRange> {
+pub fn flag(tuning: Tuning, arrivals: [Arrival]) -> List<FlaggedRange> {
   // No spoiled channel is missed, and no clean one is flagged.
   claim every channel: Int {
-    is_flagged(result, channel) == is_spoiled(tuning, emissions, channel)
+    is_flagged(result, channel) == is_spoiled(tuning, arrivals, channel)
   }
 
   // A transmitter is blamed for just the channels that it spoils, and by the right route.
   claim every source: Int, route: Route, channel: Int {
     traces(result, source, route, channel)
-      == (0 <= source < emissions.size and tuning.spoils(emissions[source], route, channel))
+      == (0 <= source < arrivals.size and tuning.spoils(arrivals[source], route, channel))
   }
 
   claim every range in result { range.is_explained() }
-  claim every range in result { range.is_in_bounds(tuning, emissions.size) }
+  claim every range in result { range.is_in_bounds(tuning, arrivals.size) }
   claim is_compact(result)
 
-  ranges = merge(causes_of(tuning, emissions))
-  prove every range in ranges { range.is_in_bounds(tuning, emissions.size) } by {
+  ranges = merge(causes_of(tuning, arrivals))
+  prove every range in ranges { range.is_in_bounds(tuning, arrivals.size) } by {
     prove is_flagged(ranges, range.channels.low) and is_flagged(ranges, range.channels.high)
-    prove every cause in range.causes { cause.source < emissions.size } by {
+    prove every cause in range.causes { cause.source < arrivals.size } by {
       prove traces(ranges, cause.source, cause.hit.route, cause.hit.channels.low)
     }
   }
@@ -82,19 +82,19 @@ pub fn flag(tuning: Tuning, emissions: [Emission]) -> List<FlaggedRange> {
   ranges
 }
 
-fn causes_of(tuning: Tuning, emissions: [Emission]) -> List<Cause> {
+fn causes_of(tuning: Tuning, arrivals: [Arrival]) -> List<Cause> {
   claim every channel: Int {
-    is_hit(result, channel) == is_spoiled(tuning, emissions, channel)
+    is_hit(result, channel) == is_spoiled(tuning, arrivals, channel)
   }
 
   claim every source: Int, route: Route, channel: Int {
     blames(result, source, route, channel)
-      == (0 <= source < emissions.size and tuning.spoils(emissions[source], route, channel))
+      == (0 <= source < arrivals.size and tuning.spoils(arrivals[source], route, channel))
   }
 
   var causes = List<Cause>()
-  for at, emission in emissions {
-    causes.append(tuning.predict(emission).map(hit => Cause { source: at, hit }))
+  for at, arrival in arrivals {
+    causes.append(tuning.predict(arrival).map(hit => Cause { source: at, hit }))
   }
 
   causes

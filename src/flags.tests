@@ -1,10 +1,14 @@
 import ./band { Band }
+import ./prediction { Emission }
 
 // Returns each range's first and last channel and its sources. Channel 0 is 0 Hz to 10 Hz.
 fn flagged(signals: [(Int, Int)]) -> List<(Int, Int, List<Int>)> {
   band = Band { start: 0, width: 200, channel_count: 20, order: :ascending, alignment: :edge }
-  emissions = signals.map(((center, bandwidth)) => Emission { center, bandwidth })
-  flag(Tuning { band, highest_harmonic: 1, passband: none }, emissions).map(range => {
+  arrivals = signals.map(((center, bandwidth)) => {
+    Arrival { emission: Emission { center, bandwidth }, level: none }
+  })
+
+  flag(Tuning { band, highest_harmonic: 1, passband: none }, arrivals).map(range => {
     (range.channels.low, range.channels.high, range.causes.map(cause => Int(cause.source)))
   })
 }

@@ -3,6 +3,7 @@ import math { pi }
 
 // A level is in dBW/m2, and a loss is in dB. Both are whole tenths, so they compare exactly.
 pub type Decibels = Decimal(1)
+pub type Loss = Decibels where it >= 0, "can't be negative"
 
 // Floats put a level off by far less than this many decibels. Without it, a level that's just above
 // a tenth could be rounded down, and then dropped as too weak.

@@ -1,6 +1,7 @@
 // Works out each way in which one transmitter's signal can reach the receiver's channels.
 import ./band { Band }
 import ./hertz { Hertz }
+import ./level { Decibels, Loss }
 import ./span { Span }
 
 // Harmonic 1 is the signal itself. The bound lets a harmonic's frequency fit in an Int.
@@ -8,14 +9,24 @@ pub type Harmonic = Int where 1 <= it <= 1000
 
 pub data Emission { center: Hertz, bandwidth: Hertz } where bandwidth <= 2 * center
 
+// An emission as it reaches the telescope, with its own level if that's known.
+pub data Arrival { emission: Emission, level: Decibels? }
+
 // `passband` is what the analog filter lets through to the sampler. With none, everything folds in.
-pub data Tuning { band: Band, highest_harmonic: Harmonic, passband: Span? }
+pub data Tuning {
+  band: Band,
+  highest_harmonic: Harmonic,
+  passband: Span?,
+  // for harmonic 2, 3 and so on, and the last serves for the rest
+  harmonic_losses: List<Loss> = [],
+  threshold: Decibels? = none,  // the weakest level that spoils a channel
+}
 
 pub data Route { harmonic: Harmonic, is_folded: Bool }
 pub data Hit { route: Route, channels: Span }
 
 // Whether a tone of the route's harmonic gets through the filter and lands in this channel.
-pub spec fn Tuning.spoils(self, emission: Emission, route: Route, channel: Int) -> Bool {
+pub spec fn Tuning.overlaps(self, emission: Emission, route: Route, channel: Int) -> Bool {
   center = route.harmonic * emission.center
   reach = (route.harmonic * emission.bandwidth).ceil_div(2)
   route.harmonic <= @highest_harmonic and any tone in (center - reach)..=(center + reach) {
@@ -25,23 +36,59 @@ pub spec fn Tuning.spoils(self, emission: Emission, route: Route, channel: Int) 
   }
 }
 
+// How many tenths of a decibel a harmonic is below the signal itself.
+pub spec fn Tuning.tenths_lost(self, harmonic: Int) -> Int {
+  if harmonic < 2 { return 0 }
+  if @harmonic_losses.get(harmonic - 2) is some(listed) { return listed.units }
+  if @harmonic_losses.last() is some(last) { last.units } else { 0 }
+}
+
+// Whether this harmonic of a signal at `level` is known to be below the threshold.
+pub spec fn Tuning.is_below_threshold(self, level: Decibels?, harmonic: Int) -> Bool {
+  @threshold is some(threshold)
+    and level is some(own)
+    and own.units - @tenths_lost(harmonic) < threshold.units
+}
+
+pub spec fn Tuning.spoils(self, arrival: Arrival, route: Route, channel: Int) -> Bool {
+  @overlaps(arrival.emission, route, channel)
+    and not @is_below_threshold(arrival.level, route.harmonic)
+}
+
+pub fn Tuning.loss(self, harmonic: Harmonic) -> Loss {
+  claim result.units == @tenths_lost(harmonic)
+
+  if harmonic == 1 or @harmonic_losses.is_empty() { return 0 }
+  @harmonic_losses[min(harmonic - 2, @harmonic_losses.size - 1)]
+}
+
+pub fn Tuning.is_too_weak(self, level: Decibels?, harmonic: Harmonic) -> Bool {
+  claim result == @is_below_threshold(level, harmonic)
+
+  // A loss has no upper limit, so the difference needn't fit in an Int.
+  @threshold is some(threshold)
+    and level is some(own)
+    and i128(own.units) - @loss(harmonic).units < threshold.units
+}
+
 pub spec fn reaches(hits: [Hit], route: Route, channel: Int) -> Bool {
   any hit in hits { hit.route == route and hit.channels.has(channel) }
 }
 
-pub fn Tuning.predict(self, emission: Emission) -> List<Hit> {
+pub fn Tuning.predict(self, arrival: Arrival) -> List<Hit> {
   claim every route: Route, channel: Int {
-    reaches(result, route, channel) == @spoils(emission, route, channel)
+    reaches(result, route, channel) == @spoils(arrival, route, channel)
   }
 
   var hits = List<Hit>()
   for harmonic in 1..(@highest_harmonic + 1) {
     invariant every route: Route, channel: Int {
       reaches(hits, route, channel)
-        == (route.harmonic < harmonic and @spoils(emission, route, channel))
+        == (route.harmonic < harmonic and @spoils(arrival, route, channel))
     }
 
-    hits.append(@predict_harmonic(emission, harmonic))
+    if @is_too_weak(arrival.level, harmonic) { continue }
+    hits.append(@predict_harmonic(arrival.emission, harmonic))
   }
 
   hits
@@ -52,7 +99,7 @@ fn Tuning.predict_harmonic(self, emission: Emission, harmonic: Harmonic) -> List
   require harmonic <= @highest_harmonic
   claim every route: Route, channel: Int {
     reaches(result, route, channel)
-      == (route.harmonic == harmonic and @spoils(emission, route, channel))
+      == (route.harmonic == harmonic and @overlaps(emission, route, channel))
   }
 
   signal = @filtered(emission.signal(harmonic)) else return []

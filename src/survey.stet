@@ -3,7 +3,7 @@ import ./delimited { Table }
 import ./fact { Doubt }
 import ./flags { Cause, FlaggedRange }
 import ./licenses { Licenses }
-import ./prediction { Emission, Route, Tuning }
+import ./prediction { Arrival, Emission, Route, Tuning }
 import ./receiver { Receiver }
 import ./sites { Sites }
 import ./span { Span }
@@ -11,6 +11,8 @@ import ./transmitters { Transmitter }
 
 // A transmitter that's known to be active and near.
 pub data Source { transmitter: Transmitter, emission: Emission, meters_away: Int }
+
+pub fn Source.arrival(self) -> Arrival { Arrival { emission: @emission, level: none } }
 
 // `channels` are those that the transmitter would spoil, as far as its signal is known.
 pub data Review { transmitter: Transmitter, channels: List<Span>, is_flagged: Bool }
@@ -66,8 +68,9 @@ pub spec fn is_in_doubt(transmitter: Transmitter, radius_meters: Int) -> Bool {
 }
 
 pub spec fn would_spoil(transmitter: Transmitter, tuning: Tuning, channel: Int) -> Bool {
-  transmitter.emission is :known(emission)
-    and any route: Route { tuning.spoils(emission, route, channel) }
+  transmitter.emission is :known(emission) and any route: Route {
+    tuning.spoils(Arrival { emission, level: none }, route, channel)
+  }
 }
 
 // A review lists just the channels that its transmitter would spoil, as compact ranges.
@@ -83,7 +86,9 @@ pub fn survey(register: [Transmitter], tuning: Tuning, radius_meters: Int) -> Su
   claim every transmitter in register {
     if is_active_and_near(transmitter, radius_meters) and transmitter.emission is :known(emission) {
       every route: Route, channel: Int {
-        if tuning.spoils(emission, route, channel) { flags.is_flagged(result.ranges, channel) }
+        if tuning.spoils(Arrival { emission, level: none }, route, channel) {
+          flags.is_flagged(result.ranges, channel)
+        }
       }
     }
   }
@@ -91,7 +96,7 @@ pub fn survey(register: [Transmitter], tuning: Tuning, radius_meters: Int) -> Su
   // Nothing else is: each flag comes from a source, and each source is such a transmitter.
   claim every channel: Int {
     flags.is_flagged(result.ranges, channel)
-      == flags.is_spoiled(tuning, result.sources.map(source => source.emission), channel)
+      == flags.is_spoiled(tuning, result.sources.map(source => source.arrival()), channel)
   }
 
   claim every source in result.sources {
@@ -109,7 +114,7 @@ pub fn survey(register: [Transmitter], tuning: Tuning, radius_meters: Int) -> Su
   claim every at, source in result.sources {
     every route: Route, channel: Int {
       flags.traces(result.ranges, at, route, channel)
-        == tuning.spoils(source.emission, route, channel)
+        == tuning.spoils(source.arrival(), route, channel)
     }
   }
 
@@ -161,7 +166,7 @@ pub fn survey(register: [Transmitter], tuning: Tuning, radius_meters: Int) -> Su
 
   sources = register.filter_map(transmitter => source_of(transmitter, radius_meters))
   Survey {
-    ranges: flags.flag(tuning, sources.map(source => source.emission)),
+    ranges: flags.flag(tuning, sources.map(source => source.arrival())),
     sources,
     reviews: register.filter_map(transmitter => review_of(transmitter, tuning, radius_meters)),
     inactive_count: register.count(transmitter => judge(transmitter, radius_meters) is :inactive),
@@ -190,7 +195,9 @@ fn review_of(transmitter: Transmitter, tuning: Tuning, radius_meters: Int) -> Re
   }
 
   channels = match transmitter.emission {
-    :known(emission) => flags.flag(tuning, [emission]).map(range => range.channels)
+    :known(emission) => {
+      flags.flag(tuning, [Arrival { emission, level: none }]).map(range => range.channels)
+    }
     :unknown(_) => List<Span>()
   }
 
