@@ -4,6 +4,7 @@ import ./band { Alignment, Band, Order }
 import ./folding { Width }
 import ./hertz { Hertz }
 import ./input { Unusable }
+import ./level { Loss }
 import ./location { Latitude, Location, Longitude }
 import ./prediction { Harmonic, Tuning }
 import ./span { Span }
@@ -11,6 +12,7 @@ import ./span { Span }
 pub data Receiver { location: Location, radius_meters: Int, tuning: Tuning }
 
 type Kilometers = Decimal(3)
+type Losses = List<Loss> where not it.is_empty(), "can't be empty"
 
 data Description {
   latitude: Latitude,
@@ -23,6 +25,7 @@ data Description {
   channel_alignment: Alignment = :edge,
   harmonics: Harmonic,
   passband: Passband?,
+  harmonic_loss_db: Losses?,
 }
 
 data Passband { low: Text, high: Text }
@@ -40,7 +43,12 @@ pub fn parse(text: Str) -> Receiver {
   Receiver {
     location: Location { latitude: description.latitude, longitude: description.longitude },
     radius_meters,
-    tuning: Tuning { band, highest_harmonic: description.harmonics, passband },
+    tuning: Tuning {
+      band,
+      highest_harmonic: description.harmonics,
+      passband,
+      harmonic_losses: description.harmonic_loss_db else List<Loss>(),
+    },
   }
 }
 

@@ -51,3 +51,16 @@ test "a passband that would hide everything is refused" {
   expect complaint(with_setting(`"passband": {"low": "350 kHz", "high": "900 kHz"}`))
     == `"passband": lets through none of the sampled band`
 }
+
+test "the harmonics' losses" {
+  expect parse(with_setting(`"harmonic_loss_db": [60, 70.5, 0]`)).tuning.harmonic_losses
+    == [60, 70.5, 0]
+}
+
+test "an empty list of losses, a negative loss or a second decimal place is refused" {
+  expect complaint(with_setting(`"harmonic_loss_db": []`)) == `"harmonic_loss_db": can't be empty`
+  expect complaint(with_setting(`"harmonic_loss_db": [60, -0.1]`))
+    == `"harmonic_loss_db[1]": can't be negative`
+  expect complaint(with_setting(`"harmonic_loss_db": [60.25]`))
+    == `"harmonic_loss_db[0]": must have at most 1 digits after the point`
+}
