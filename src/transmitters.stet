@@ -3,8 +3,10 @@ import ./delimited { Record, Row, Table }
 import ./fact { Doubt, Fact }
 import ./hertz { Hertz }
 import ./input { Unusable }
+import ./level { Decibels }
 import ./licenses { License, Licenses }
 import ./location { Location }
+import ./power
 import ./prediction { Emission }
 import ./sites { Site, Sites }
 
@@ -18,7 +20,9 @@ pub data Transmitter {
   meters_away: Fact<Int>,
   emission: Fact<Emission>,
   bandwidth_doubt: Doubt?,  // If there is one, a known emission is a bare carrier.
-}
+  level: Decibels? = none,
+  power_doubt: Doubt? = none,  // A power that's blank or zero raises none.
+} where level is none or (meters_away is :known(_) and power_doubt is none)
 
 spec fn states(record: Record, column: [u8], unit_column: [u8], frequency: Int) -> Bool {
   hertz.denotes(record.cell(column), record.cell(unit_column), frequency)
@@ -62,9 +66,16 @@ pub spec fn Transmitter.has_site(self, site: Site, telescope: Location) -> Bool 
   }
 }
 
-const required_columns: [Str; 4] = ["license_id", "site_id", "frequency", "bandwidth"]
+pub spec fn Transmitter.ignores_power(self) -> Bool { @level is none and @power_doubt is none }
 
-pub fn join(text: Str, licenses: Licenses, sites: Sites, telescope: Location) -> List<Transmitter> {
+// The columns of power are ignored unless `reads_power` is true.
+pub fn join(
+  text: Str,
+  licenses: Licenses,
+  sites: Sites,
+  telescope: Location,
+  reads_power: Bool = false,
+) -> List<Transmitter> {
   // Each row becomes exactly one transmitter, whatever is wrong with its cells.
   spec records = Table(text, "license_id").records()
   claim if succeeds {
@@ -81,32 +92,56 @@ pub fn join(text: Str, licenses: Licenses, sites: Sites, telescope: Location) ->
     }
   }
 
+  claim if succeeds and not reads_power {
+    every each in result { each.ignores_power() }
+  }
+
   if text.trim_prefix("\u{feff}").is_blank() {
     fail Unusable { message: "it's empty, so it has no rows" }
   }
 
+  var required: List<Str> = ["license_id", "site_id", "frequency", "bandwidth"]
+  var optional: List<Str> = ["frequency_unit", "bandwidth_unit"]
+  if reads_power {
+    required.push("power")
+    optional.push("power_unit")
+  }
+
   var joined = List<Transmitter>()
   source = Table(text, "license_id")
-  var rows = source.rows(required_columns, ["frequency_unit", "bandwidth_unit"])
+  var rows = source.rows(required, optional)
   loop {
     invariant joined.size <= records.size and rows.remaining() == records[joined.size..]
 
     if not rows.next() { break }
-    joined.push(transmitter_in(rows.current(), licenses, sites, telescope))
+    joined.push(transmitter_in(rows.current(), licenses, sites, telescope, reads_power))
   }
 
   if joined.is_empty() { fail Unusable { message: "it has no rows below its header" } }
   joined
 }
 
-fn transmitter_in(row: Row, licenses: Licenses, sites: Sites, telescope: Location) -> Transmitter {
+fn transmitter_in(
+  row: Row,
+  licenses: Licenses,
+  sites: Sites,
+  telescope: Location,
+  reads_power: Bool,
+) -> Transmitter {
   claim result.comes_from(row.record())
   claim result.has_license(licenses.find(result.license_id))
   claim result.has_site(sites.find(result.site_id), telescope)
+  claim reads_power or result.ignores_power()
 
   license = licenses.find(row.cell("license_id"))
   site = sites.find(row.cell("site_id"))
   (emission, bandwidth_doubt) = emission_in(row)
+  meters_away: Fact<Int> = match site.location {
+    :known(location) => :known(telescope.meters_to(location))
+    :unknown(doubt) => :unknown(doubt)
+  }
+
+  (own_level, power_doubt) = if reads_power { level_in(row, meters_away) } else { (none, none) }
   Transmitter {
     line: row.line,
     license_id: row.cell("license_id"),
@@ -114,12 +149,21 @@ fn transmitter_in(row: Row, licenses: Licenses, sites: Sites, telescope: Locatio
     site_id: row.cell("site_id"),
     site_name: site.name,
     is_active: license.is_active,
-    meters_away: match site.location {
-      :known(location) => :known(telescope.meters_to(location))
-      :unknown(doubt) => :unknown(doubt)
-    },
+    meters_away,
     emission,
     bandwidth_doubt,
+    level: own_level,
+    power_doubt,
+  }
+}
+
+// Also returns any doubt about the power, whether or not the location is known.
+fn level_in(row: Row, meters_away: Fact<Int>) -> (Decibels?, Doubt?) {
+  text = row.cell("power")
+  match (power.parse(text, row.cell("power_unit")), meters_away) {
+    (:dbw(dbw), :known(meters)) => (level.at_distance(dbw, meters), none)
+    (:damaged, _) => (none, Doubt.damage("the power \"{text}\" can't be used"))
+    else => (none, none)
   }
 }
 

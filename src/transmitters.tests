@@ -1,12 +1,20 @@
 import time { Date }
 
 fn joined(row: Str) -> Transmitter {
+  only_row_of(
+    "license_id,site_id,frequency,frequency_unit,bandwidth,bandwidth_unit\n{row}\n",
+    false,
+  )
+}
+
+fn only_row_of(text: Str, reads_power: Bool) -> Transmitter {
   day = Date.of(2027, 1, 8) else panic("that's a date")
   all = join(
-    "license_id,site_id,frequency,frequency_unit,bandwidth,bandwidth_unit\n{row}\n",
+    text,
     licenses.parse("license_id,holder,status\nL0,Old,expired\nL1,Radio One,active\n", day),
     sites.parse("site_id,name,latitude,longitude\nS0,Lost,,\nS1,Hill,50,10\n"),
     Location { latitude: 49.0, longitude: 10.0 },
+    reads_power,
   )
 
   all[0]
@@ -54,4 +62,33 @@ test "without a usable bandwidth, the carrier is still known" {
 test "a bandwidth above the limit is refused for that, even if it also reaches below 0 Hz" {
   expect joined("L1,S1,516,THz,1033,THz").bandwidth_doubt
     == Doubt.damage(`the bandwidth "1033" is above 1000 THz`)
+}
+
+// The headings and the cells come after those of a sound signal.
+fn powered(headings: Str, cells: Str, reads_power: Bool = true) -> (Decibels?, Doubt?) {
+  text = "license_id,frequency,bandwidth,{headings}\nL1,1 MHz,1 kHz,{cells}\n"
+  transmitter = only_row_of(text, reads_power)
+  (transmitter.level, transmitter.power_doubt)
+}
+
+test "a level needs both a power and a location" {
+  expect powered("site_id,power", "S1,1 kW") == (-81.9, none)
+  expect powered("site_id,Power Unit,POWER", "S1,dBm,60") == (-81.9, none)
+  expect powered("site_id,power", each("S1,", "S1,0 W", "S0,1 kW", "S9,1 kW")) == (none, none)
+}
+
+test "a damaged power is in doubt, with or without a location" {
+  expect powered("site_id,power", each("S1,5 mw", "S0,5 mw"))
+    == (none, Doubt.damage(`the power "5 mw" can't be used`))
+}
+
+test "the columns of power are checked only if they're read" {
+  (headings, cells, message) = each(
+    ("site_id,power_w", "S1,5", "no column is named power"),
+    ("site_id,power,power", "S1,5 W,lots", "two columns are named power"),
+    ("site_id,power,power_unit,power_unit", "S1,5,W,W", "two columns are named power_unit"),
+  )
+
+  expect powered(headings, cells) fails Unusable { message: complaint } and complaint == message
+  expect powered(headings, cells, reads_power: false) == (none, none)
 }
