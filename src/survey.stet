@@ -9,10 +9,12 @@ import ./sites { Sites }
 import ./span { Span }
 import ./transmitters { Transmitter }
 
-// A transmitter that's known to be active and near.
+// A transmitter that's known to be active and near, and isn't known to be too weak.
 pub data Source { transmitter: Transmitter, emission: Emission, meters_away: Int }
 
-pub fn Source.arrival(self) -> Arrival { Arrival { emission: @emission, level: none } }
+pub fn Source.arrival(self) -> Arrival {
+  Arrival { emission: @emission, level: @transmitter.level }
+}
 
 // `channels` are those that the transmitter would spoil, as far as its signal is known.
 pub data Review { transmitter: Transmitter, channels: List<Span>, is_flagged: Bool }
@@ -24,22 +26,32 @@ pub data Survey {
   reviews: List<Review>,
   inactive_count: Int,
   too_far_count: Int,
+  too_weak_count: Int,
 }
 
-type Verdict = inactive | too_far | in_doubt | kept(emission: Emission, meters_away: Int)
+type Verdict = inactive | too_far | too_weak | in_doubt | kept(emission: Emission, meters_away: Int)
 
-fn judge(transmitter: Transmitter, radius_meters: Int) -> Verdict {
+fn judge(transmitter: Transmitter, tuning: Tuning, radius_meters: Int) -> Verdict {
   match (transmitter.is_active, transmitter.meters_away, transmitter.emission) {
     (:known(false), _, _) => :inactive
     (_, :known(meters), _) if meters > radius_meters => :too_far
+    _ if tuning.is_too_weak(transmitter.level, 1) => :too_weak
     (:known(true), :known(meters), :known(emission)) => :kept(emission, meters)
     else => :in_doubt
   }
 }
 
-pub spec fn is_ruled_out(transmitter: Transmitter, radius_meters: Int) -> Bool {
+pub spec fn is_inactive_or_far(transmitter: Transmitter, radius_meters: Int) -> Bool {
   transmitter.is_active is :known(false)
     or (transmitter.meters_away is :known(meters) and meters > radius_meters)
+}
+
+pub spec fn is_weak(transmitter: Transmitter, tuning: Tuning) -> Bool {
+  transmitter.level is some(level) and tuning.threshold is some(threshold) and level < threshold
+}
+
+pub spec fn is_ruled_out(transmitter: Transmitter, tuning: Tuning, radius_meters: Int) -> Bool {
+  is_inactive_or_far(transmitter, radius_meters) or is_weak(transmitter, tuning)
 }
 
 pub spec fn is_active_and_near(transmitter: Transmitter, radius_meters: Int) -> Bool {
@@ -53,23 +65,27 @@ pub spec fn has_unknowns(transmitter: Transmitter) -> Bool {
     or transmitter.is_active is :unknown(_)
     or transmitter.emission is :unknown(_)
     or transmitter.bandwidth_doubt is not none
+    or transmitter.power_doubt is not none
 }
 
-pub spec fn is_kept(transmitter: Transmitter, radius_meters: Int) -> Bool {
-  is_active_and_near(transmitter, radius_meters) and transmitter.emission is :known(_)
+pub spec fn is_kept(transmitter: Transmitter, tuning: Tuning, radius_meters: Int) -> Bool {
+  is_active_and_near(transmitter, radius_meters)
+    and transmitter.emission is :known(_)
+    and not is_weak(transmitter, tuning)
 }
 
-pub spec fn needs_review(transmitter: Transmitter, radius_meters: Int) -> Bool {
-  has_unknowns(transmitter) and not is_ruled_out(transmitter, radius_meters)
+pub spec fn needs_review(transmitter: Transmitter, tuning: Tuning, radius_meters: Int) -> Bool {
+  has_unknowns(transmitter) and not is_ruled_out(transmitter, tuning, radius_meters)
 }
 
-pub spec fn is_in_doubt(transmitter: Transmitter, radius_meters: Int) -> Bool {
-  needs_review(transmitter, radius_meters) and not is_kept(transmitter, radius_meters)
+pub spec fn is_in_doubt(transmitter: Transmitter, tuning: Tuning, radius_meters: Int) -> Bool {
+  needs_review(transmitter, tuning, radius_meters)
+    and not is_kept(transmitter, tuning, radius_meters)
 }
 
 pub spec fn would_spoil(transmitter: Transmitter, tuning: Tuning, channel: Int) -> Bool {
   transmitter.emission is :known(emission) and any route: Route {
-    tuning.spoils(Arrival { emission, level: none }, route, channel)
+    tuning.spoils(Arrival { emission, level: transmitter.level }, route, channel)
   }
 }
 
@@ -82,11 +98,11 @@ pub spec fn Review.has_right_channels(self, tuning: Tuning) -> Bool {
 }
 
 pub fn survey(register: [Transmitter], tuning: Tuning, radius_meters: Int) -> Survey {
-  // Whatever an active transmitter nearby spoils is flagged.
+  // Whatever an active transmitter nearby spoils is flagged, so to drop a weak one loses nothing.
   claim every transmitter in register {
     if is_active_and_near(transmitter, radius_meters) and transmitter.emission is :known(emission) {
       every route: Route, channel: Int {
-        if tuning.spoils(Arrival { emission, level: none }, route, channel) {
+        if tuning.spoils(Arrival { emission, level: transmitter.level }, route, channel) {
           flags.is_flagged(result.ranges, channel)
         }
       }
@@ -108,7 +124,7 @@ pub fn survey(register: [Transmitter], tuning: Tuning, radius_meters: Int) -> Su
 
   // Each of them is a source once, in the register's order.
   claim result.sources.map(source => source.transmitter)
-    == register.filter(transmitter => is_kept(transmitter, radius_meters))
+    == register.filter(transmitter => is_kept(transmitter, tuning, radius_meters))
 
   // A range's causes point at the right sources.
   claim every at, source in result.sources {
@@ -120,18 +136,18 @@ pub fn survey(register: [Transmitter], tuning: Tuning, radius_meters: Int) -> Su
 
   // A transmitter with no known location, or any other hole, is reviewed unless it's ruled out.
   claim every transmitter in register {
-    if has_unknowns(transmitter) and not is_ruled_out(transmitter, radius_meters) {
+    if has_unknowns(transmitter) and not is_ruled_out(transmitter, tuning, radius_meters) {
       any review in result.reviews { review.transmitter == transmitter }
     }
   }
 
   // Nobody else is reviewed, and nobody twice.
   claim result.reviews.map(review => review.transmitter)
-    == register.filter(transmitter => needs_review(transmitter, radius_meters))
+    == register.filter(transmitter => needs_review(transmitter, tuning, radius_meters))
 
   claim every review in result.reviews {
     review.has_right_channels(tuning)
-      and review.is_flagged == is_kept(review.transmitter, radius_meters)
+      and review.is_flagged == is_kept(review.transmitter, tuning, radius_meters)
   }
 
   // Nobody who trusts a review's mark is left with a spoiled channel.
@@ -146,14 +162,22 @@ pub fn survey(register: [Transmitter], tuning: Tuning, radius_meters: Int) -> Su
   // One that's both inactive and too far counts as inactive.
   claim result.inactive_count == register.count(each => each.is_active is :known(false))
   claim result.too_far_count == register.count(each => {
-    is_ruled_out(each, radius_meters) and each.is_active is not :known(false)
+    is_inactive_or_far(each, radius_meters) and each.is_active is not :known(false)
   })
 
-  claim result.in_doubt_count() == register.count(each => is_in_doubt(each, radius_meters))
+  claim result.too_weak_count == register.count(each => {
+    is_weak(each, tuning) and not is_inactive_or_far(each, radius_meters)
+  })
+
+  claim result.in_doubt_count() == register.count(each => is_in_doubt(each, tuning, radius_meters))
 
   // No transmitter vanishes, and none is counted twice.
   claim register.size
-    == result.sources.size + result.inactive_count + result.too_far_count + result.in_doubt_count()
+    == result.sources.size
+      + result.inactive_count
+      + result.too_far_count
+      + result.too_weak_count
+      + result.in_doubt_count()
 
   claim every range in result.ranges { range.is_in_bounds(tuning, result.sources.size) }
   claim every range in result.ranges { range.is_explained() }
@@ -164,39 +188,42 @@ pub fn survey(register: [Transmitter], tuning: Tuning, radius_meters: Int) -> Su
     flags.widths_add_up(result.ranges, tuning.band.channel_count)
   }
 
-  sources = register.filter_map(transmitter => source_of(transmitter, radius_meters))
+  sources = register.filter_map(transmitter => source_of(transmitter, tuning, radius_meters))
   Survey {
     ranges: flags.flag(tuning, sources.map(source => source.arrival())),
     sources,
     reviews: register.filter_map(transmitter => review_of(transmitter, tuning, radius_meters)),
-    inactive_count: register.count(transmitter => judge(transmitter, radius_meters) is :inactive),
-    too_far_count: register.count(transmitter => judge(transmitter, radius_meters) is :too_far),
+    inactive_count: register.count(each => judge(each, tuning, radius_meters) is :inactive),
+    too_far_count: register.count(each => judge(each, tuning, radius_meters) is :too_far),
+    too_weak_count: register.count(each => judge(each, tuning, radius_meters) is :too_weak),
   }
 }
 
-fn source_of(transmitter: Transmitter, radius_meters: Int) -> Source? {
-  :kept(emission, meters_away) = judge(transmitter, radius_meters) else return none
+fn source_of(transmitter: Transmitter, tuning: Tuning, radius_meters: Int) -> Source? {
+  :kept(emission, meters_away) = judge(transmitter, tuning, radius_meters) else return none
   Source { transmitter, emission, meters_away }
 }
 
 fn review_of(transmitter: Transmitter, tuning: Tuning, radius_meters: Int) -> Review? {
-  claim (result is not none) == needs_review(transmitter, radius_meters)
+  claim (result is not none) == needs_review(transmitter, tuning, radius_meters)
   claim if result is some(review) {
     review.transmitter == transmitter
       and review.has_right_channels(tuning)
-      and review.is_flagged == is_kept(transmitter, radius_meters)
+      and review.is_flagged == is_kept(transmitter, tuning, radius_meters)
   }
 
-  is_flagged = match judge(transmitter, radius_meters) {
-    :inactive | :too_far => return none
-    :kept(_, _) if transmitter.bandwidth_doubt is none => return none
+  is_flagged = match judge(transmitter, tuning, radius_meters) {
+    :inactive | :too_far | :too_weak => return none
+    :kept(_, _) if transmitter.bandwidth_doubt is none and transmitter.power_doubt is none =>
+      return none
     :kept(_, _) => true
     :in_doubt => false
   }
 
   channels = match transmitter.emission {
     :known(emission) => {
-      flags.flag(tuning, [Arrival { emission, level: none }]).map(range => range.channels)
+      flags.flag(tuning, [Arrival { emission, level: transmitter.level }])
+        .map(range => range.channels)
     }
     :unknown(_) => List<Span>()
   }
@@ -211,7 +238,8 @@ pub fn Review.doubts(self) -> List<Doubt> {
       == (@transmitter.meters_away == :unknown(doubt)
         or @transmitter.is_active == :unknown(doubt)
         or @transmitter.emission == :unknown(doubt)
-        or @transmitter.bandwidth_doubt == doubt)
+        or @transmitter.bandwidth_doubt == doubt
+        or @transmitter.power_doubt == doubt)
   }
 
   var doubts = List<Doubt>()
@@ -219,6 +247,7 @@ pub fn Review.doubts(self) -> List<Doubt> {
   if @transmitter.is_active is :unknown(doubt) { doubts.push(doubt) }
   if @transmitter.emission is :unknown(doubt) { doubts.push(doubt) }
   if @transmitter.bandwidth_doubt is some(doubt) { doubts.push(doubt) }
+  if @transmitter.power_doubt is some(doubt) { doubts.push(doubt) }
   doubts
 }
 
@@ -250,17 +279,24 @@ pub fn Survey.flagged_count(self) -> Int {
 
 pub fn Survey.in_doubt_count(self) -> Int { @reviews.count(review => not review.is_flagged) }
 
-// The four counts in a report add up to the rows in the table of frequencies.
+// The five counts in a report add up to the rows in the table of frequencies.
 pub proof fn every_row_is_counted(
   frequencies: Str,
   licenses: Licenses,
   sites: Sites,
   telescope: Receiver,
+  reads_power: Bool,
 ) {
-  claim if transmitters.join(frequencies, licenses, sites, telescope.location) returns register {
+  claim if transmitters.join(
+    frequencies, licenses, sites, telescope.location, reads_power,
+  ) returns register {
     if survey(register, telescope.tuning, telescope.radius_meters) returns found {
       Table(frequencies, "license_id").records().size
-        == found.sources.size + found.inactive_count + found.too_far_count + found.in_doubt_count()
+        == found.sources.size
+          + found.inactive_count
+          + found.too_far_count
+          + found.too_weak_count
+          + found.in_doubt_count()
     }
   }
 }

@@ -15,9 +15,24 @@ fn nearby() -> Transmitter {
   }
 }
 
-fn surveyed(transmitter: Transmitter) -> Survey {
+fn plain_tuning() -> Tuning {
   band = Band { start: 0, width: 100, channel_count: 10, order: :ascending, alignment: :edge }
-  survey([transmitter], Tuning { band, highest_harmonic: 1, passband: none }, 1000)
+  Tuning { band, highest_harmonic: 1, passband: none }
+}
+
+fn surveyed(transmitter: Transmitter, tuning: Tuning = plain_tuning()) -> Survey {
+  survey([transmitter], tuning, 1000)
+}
+
+fn nothing() -> Survey {
+  Survey {
+    sources: [],
+    ranges: [],
+    reviews: [],
+    inactive_count: 0,
+    too_far_count: 0,
+    too_weak_count: 0,
+  }
 }
 
 const channel_two = Span { low: 2, high: 2 }
@@ -35,7 +50,7 @@ test "one that's too far or inactive is left out, whatever else is unknown" {
     is_active: :unknown(:gap("")),
   })
 
-  expect far == Survey { sources: [], ranges: [], reviews: [], inactive_count: 0, too_far_count: 1 }
+  expect far == Survey { ..nothing(), too_far_count: 1 }
 
   off = surveyed(Transmitter {
     ..nearby(),
@@ -43,7 +58,7 @@ test "one that's too far or inactive is left out, whatever else is unknown" {
     meters_away: :unknown(:gap("")),
   })
 
-  expect off == Survey { sources: [], ranges: [], reviews: [], inactive_count: 1, too_far_count: 0 }
+  expect off == Survey { ..nothing(), inactive_count: 1 }
 }
 
 test "one with no known location is reviewed, with the channels that it would spoil" {
@@ -59,4 +74,46 @@ test "one with no known bandwidth is both flagged and reviewed" {
   found = surveyed(transmitter)
   expect found.ranges.map(range => range.channels) == [channel_two]
   expect found.reviews == [Review { transmitter, channels: [channel_two], is_flagged: true }]
+}
+
+// A second harmonic counts from a level of -80.
+fn with_threshold() -> Tuning {
+  Tuning { ..plain_tuning(), highest_harmonic: 2, harmonic_losses: [10], threshold: -90.0 }
+}
+
+test "one that's too weak is left out, whatever else is unknown" {
+  weak = Transmitter { ..nearby(), level: -90.1 }
+  transmitter = each(
+    weak,
+    Transmitter { ..weak, is_active: :unknown(:damage("")) },
+    Transmitter { ..weak, emission: :unknown(:damage("")) },
+    Transmitter { ..weak, bandwidth_doubt: Doubt.damage("") },
+  )
+
+  expect surveyed(transmitter, with_threshold()) == Survey { ..nothing(), too_weak_count: 1 }
+}
+
+test "a weak one that's inactive or too far is counted as that" {
+  weak = Transmitter { ..nearby(), level: -90.1 }
+  expect surveyed(Transmitter { ..weak, is_active: :known(false) }, with_threshold())
+    == Survey { ..nothing(), inactive_count: 1 }
+  expect surveyed(Transmitter { ..weak, meters_away: :known(1001) }, with_threshold())
+    == Survey { ..nothing(), too_far_count: 1 }
+}
+
+test "a weak harmonic adds no channels to a review" {
+  transmitter = Transmitter { ..nearby(), level: -90.0, is_active: :unknown(:gap("")) }
+  expect surveyed(transmitter, with_threshold()).reviews
+    == [Review { transmitter, channels: [channel_two], is_flagged: false }]
+}
+
+test "one with a damaged power is flagged with all its harmonics, and reviewed" {
+  transmitter = Transmitter { ..nearby(), power_doubt: Doubt.damage("power") }
+  channels = [channel_two, Span { low: 4, high: 5 }]
+  found = surveyed(transmitter, with_threshold())
+  expect found.ranges.map(range => range.channels) == channels
+  expect found.reviews == [Review { transmitter, channels: copy channels[..], is_flagged: true }]
+
+  both = Transmitter { ..transmitter, bandwidth_doubt: Doubt.gap("width") }
+  expect surveyed(both, with_threshold()).reviews[0].doubts() == [:gap("width"), :damage("power")]
 }
