@@ -1,8 +1,8 @@
 // The report that a program reads. It has what the text report has, with frequencies in hertz.
 import json { Json }
 import time { Date }
-import ./band { Band }
 import ./flags { Cause, FlaggedRange }
+import ./prediction { Tuning }
 import ./span { Span }
 import ./survey { Review, Survey }
 import ./transmitters { Transmitter }
@@ -50,10 +50,10 @@ data TransmitterEntry {
 
 Report is Json
 
-pub fn write(found: Survey, band: Band, day: Date, max_sources: Int) -> Text {
+pub fn write(found: Survey, tuning: Tuning, day: Date, max_sources: Int) -> Text {
   report = Report {
     date: day,
-    channel_count: band.channel_count,
+    channel_count: tuning.band.channel_count,
     flagged_count: found.flagged_count(),
     transmitters: Counts {
       kept: found.sources.size,
@@ -61,7 +61,7 @@ pub fn write(found: Survey, band: Band, day: Date, max_sources: Int) -> Text {
       too_far: found.too_far_count,
       in_doubt: found.in_doubt_count(),
     },
-    ranges: found.ranges.map(range => range_entry(found, range, band, max_sources)),
+    ranges: found.ranges.map(range => range_entry(found, range, tuning, max_sources)),
     review: found.reviews.map(review_entry),
   }
 
@@ -70,9 +70,9 @@ pub fn write(found: Survey, band: Band, day: Date, max_sources: Int) -> Text {
 
 fn channels_in(span: Span) -> Channels { Channels { first: span.low, last: span.high } }
 
-fn range_entry(found: Survey, range: FlaggedRange, band: Band, max_sources: Int) -> RangeEntry {
-  edges = band.frequencies_of(range.channels)
-  causes = found.likeliest_first(range)
+fn range_entry(found: Survey, range: FlaggedRange, tuning: Tuning, max_sources: Int) -> RangeEntry {
+  edges = tuning.band.frequencies_of(range.channels)
+  causes = found.likeliest_first(range, tuning)
   RangeEntry {
     channels: channels_in(range.channels),
     low_hz: edges.low,

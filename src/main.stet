@@ -54,8 +54,8 @@ fn run(options: Options) -> u8 {
   found = survey.survey(register, telescope.tuning, telescope.radius_meters)
 
   report = match options.format {
-    :text => text_report.write(found, telescope.tuning.band, day, options.sources)
-    :json => json_report.write(found, telescope.tuning.band, day, options.sources)
+    :text => text_report.write(found, telescope.tuning, day, options.sources)
+    :json => json_report.write(found, telescope.tuning, day, options.sources)
     :ranges => text_report.write_ranges(found)
   }
 

@@ -2,6 +2,7 @@
 import ./delimited { Table }
 import ./fact { Doubt }
 import ./flags { Cause, FlaggedRange }
+import ./level { Decibels }
 import ./licenses { Licenses }
 import ./prediction { Arrival, Emission, Route, Tuning }
 import ./receiver { Receiver }
@@ -251,20 +252,49 @@ pub fn Review.doubts(self) -> List<Doubt> {
   doubts
 }
 
-// A register gives no common measure of strength, so the likeliest source is taken to be the one
-// with the lowest harmonic, then a direct one before a folded one, and then the nearest.
-pub fn Survey.likeliest_first(self, range: FlaggedRange) -> List<Cause> {
+// The level of the signal or harmonic that's behind a cause, if it's known.
+pub fn Survey.level_of(self, cause: Cause, tuning: Tuning) -> Decibels? {
+  require cause.source < @sources.size
+  claim (result is none) == (@tenths_of(cause, tuning) is none)
+  claim if result is some(level) { @tenths_of(cause, tuning) == level.units }
+
+  own = try @sources[cause.source].transmitter.level
+  own - tuning.loss(cause.hit.route.harmonic)
+}
+
+spec fn Survey.tenths_of(self, cause: Cause, tuning: Tuning) -> Int? {
+  source = try @sources.get(cause.source)
+  own = try source.transmitter.level
+  own.units - tuning.tenths_lost(cause.hit.route.harmonic)
+}
+
+// A source of unknown level may be the strongest, so it comes first. Where levels don't decide, the
+// likeliest has the lowest harmonic, then is direct and not folded, and then is the nearest.
+pub fn Survey.likeliest_first(self, range: FlaggedRange, tuning: Tuning) -> List<Cause> {
   require every cause in range.causes { cause.source < @sources.size }
   claim is_permutation(result, range.causes)
-  claim every i in 1..result.size { not @is_likelier(result[i], result[i - 1]) }
+  claim every i in 1..result.size { not @is_likelier(result[i], result[i - 1], tuning) }
 
   range.causes.sorted_by(cause => {
+    weakness = if @level_of(cause, tuning) is some(level) {
+      -i128(level.units)
+    } else {
+      i128.min_value()
+    }
+
     route = cause.hit.route
-    (route.harmonic, route.is_folded, @sources[cause.source].meters_away, cause.source)
+    (weakness, route.harmonic, route.is_folded, @sources[cause.source].meters_away, cause.source)
   })
 }
 
-spec fn Survey.is_likelier(self, cause: Cause, other: Cause) -> Bool {
+spec fn Survey.is_likelier(self, cause: Cause, other: Cause, tuning: Tuning) -> Bool {
+  match (@tenths_of(cause, tuning), @tenths_of(other, tuning)) {
+    (none, some(_)) => return true
+    (some(_), none) => return false
+    (some(level), some(other_level)) if level != other_level => return level > other_level
+    else => {}
+  }
+
   route = cause.hit.route
   if route.harmonic != other.hit.route.harmonic { return route.harmonic < other.hit.route.harmonic }
   if route.is_folded != other.hit.route.is_folded { return not route.is_folded }

@@ -117,3 +117,27 @@ test "one with a damaged power is flagged with all its harmonics, and reviewed" 
   both = Transmitter { ..transmitter, bandwidth_doubt: Doubt.gap("width") }
   expect surveyed(both, with_threshold()).reviews[0].doubts() == [:gap("width"), :damage("power")]
 }
+
+test "sources of unknown level come first, then the strongest, and ties go by route and distance" {
+  low = Transmitter { ..nearby(), emission: :known(Emission { center: 13, bandwidth: 0 }) }
+  register = [
+    Transmitter { ..nearby(), level: -85.0 },
+    Transmitter { ..low, level: -75.0 },
+    Transmitter { ..nearby(), level: -85.0, meters_away: :known(999) },
+    Transmitter { ..low, level: -60.0 },
+    low,
+  ]
+
+  found = survey(register, with_threshold(), 1000)
+  ranked = found.likeliest_first(found.ranges[0], with_threshold())
+  expect ranked.map(cause => (Int(cause.source), found.level_of(cause, with_threshold()))) == [
+    (4, none),
+    (4, none),
+    (3, -60.0),
+    (3, -70.0),
+    (1, -75.0),
+    (2, -85.0),
+    (0, -85.0),
+    (1, -85.0),
+  ]
+}

@@ -1,21 +1,22 @@
 // The report that a person reads.
 import printf
 import time { Date }
-import ./band { Band }
 import ./flags { Cause, FlaggedRange }
 import ./hertz { in_megahertz }
-import ./prediction { Route }
+import ./prediction { Route, Tuning }
 import ./span { Span }
 import ./survey { Review, Survey }
 import ./transmitters { Transmitter }
 
-pub fn write(found: Survey, band: Band, day: Date, max_sources: Int) -> Text {
+pub fn write(found: Survey, tuning: Tuning, day: Date, max_sources: Int) -> Text {
   ranges = found.ranges.size.with_noun("range", "ranges")
-  var report =
-    "Ignore {found.flagged_count()} of {band.channel_count} channels on {day}, in {ranges}.\n"
+  var report = "Ignore {found.flagged_count()} of {tuning.band.channel_count} channels on {day}, in {ranges}.\n"
   report.add("Transmitters: {found.sources.size} kept, {found.inactive_count} inactive, ")
   report.add("{found.too_far_count} too far, {found.in_doubt_count()} in doubt.\n")
-  for range in found.ranges { report.add(describe_range(found, range, band, max_sources)) }
+  for range in found.ranges {
+    report.add(describe_range(found, range, tuning, max_sources))
+  }
+
   if not found.reviews.is_empty() { report.add("\n{write_reviews(found)}") }
   report
 }
@@ -32,12 +33,12 @@ fn channel_range(span: Span) -> Text {
   if span.low == span.high { "{span.low}" } else { "{span.low}-{span.high}" }
 }
 
-fn describe_range(found: Survey, range: FlaggedRange, band: Band, max_sources: Int) -> Text {
-  edges = band.frequencies_of(range.channels)
+fn describe_range(found: Survey, range: FlaggedRange, tuning: Tuning, max_sources: Int) -> Text {
+  edges = tuning.band.frequencies_of(range.channels)
   var text = "\n{channel_range(range.channels)}"
   text.add(" ({in_megahertz(edges.low)} to {in_megahertz(edges.high)} MHz)\n")
 
-  causes = found.likeliest_first(range)
+  causes = found.likeliest_first(range, tuning)
   for cause in causes.first_items(max_sources) { text.add("  {describe_cause(found, cause)}\n") }
   if causes.size > max_sources { text.add("  and {causes.size - max_sources} more\n") }
   text
