@@ -5,7 +5,9 @@ import system
 import time { Date }
 import ./input { Unusable }
 import ./json_report
+import ./level { Decibels }
 import ./licenses
+import ./prediction { Tuning }
 import ./receiver { Receiver }
 import ./sites
 import ./survey
@@ -21,12 +23,13 @@ data Options {
   date: Date?,               // the day of the observation (default: today, in UTC)
   format: Format = :text,    // how to write the report
   sources: SourceCount = 5,  // how many sources to name for each range
+  threshold: Decibels?,      // the weakest level worth flagging, in dBW/m2
 }
 
 type Format = text | json | ranges
 type SourceCount = Int where it >= 1
 
-Options is cli.Cli { format as "--format" }
+Options is cli.Cli { format as "--format", threshold as "--threshold LEVEL" }
 
 // The report is whole, but some transmitters are in doubt because their rows are damaged.
 const exit_damaged: u8 = 1
@@ -42,8 +45,9 @@ fn load<T: Owned>(file: cli.File, parse: fn(Str) -> T fails Unusable) -> T {
 fn load_register(options: Options, telescope: Receiver, day: Date) -> List<Transmitter> {
   all_sites = load(options.sites, text => sites.parse(text))
   all_licenses = load(options.licenses, text => licenses.parse(text, day))
+  reads_power = options.threshold is not none
   load(options.frequencies, text => {
-    transmitters.join(text, all_licenses, all_sites, telescope.location)
+    transmitters.join(text, all_licenses, all_sites, telescope.location, reads_power)
   })
 }
 
@@ -51,11 +55,12 @@ fn run(options: Options) -> u8 {
   day = options.date else time.date(Clock.now())
   telescope = load(options.receiver, text => receiver.parse(text))
   register = load_register(options, telescope, day)
-  found = survey.survey(register, telescope.tuning, telescope.radius_meters)
+  tuning = Tuning { ..telescope.tuning, threshold: options.threshold }
+  found = survey.survey(register, tuning, telescope.radius_meters)
 
   report = match options.format {
-    :text => text_report.write(found, telescope.tuning, day, options.sources)
-    :json => json_report.write(found, telescope.tuning, day, options.sources)
+    :text => text_report.write(found, tuning, day, options.sources)
+    :json => json_report.write(found, tuning, day, options.sources)
     :ranges => text_report.write_ranges(found)
   }
 

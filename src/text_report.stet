@@ -12,7 +12,10 @@ pub fn write(found: Survey, tuning: Tuning, day: Date, max_sources: Int) -> Text
   ranges = found.ranges.size.with_noun("range", "ranges")
   var report = "Ignore {found.flagged_count()} of {tuning.band.channel_count} channels on {day}, in {ranges}.\n"
   report.add("Transmitters: {found.sources.size} kept, {found.inactive_count} inactive, ")
-  report.add("{found.too_far_count} too far, {found.in_doubt_count()} in doubt.\n")
+  report.add("{found.too_far_count} too far, ")
+  if tuning.threshold is not none { report.add("{found.too_weak_count} too weak, ") }
+  report.add("{found.in_doubt_count()} in doubt.\n")
+  if tuning.threshold is some(threshold) { report.add("Threshold: {threshold} dBW/m2.\n") }
   for range in found.ranges {
     report.add(describe_range(found, range, tuning, max_sources))
   }
@@ -39,16 +42,23 @@ fn describe_range(found: Survey, range: FlaggedRange, tuning: Tuning, max_source
   text.add(" ({in_megahertz(edges.low)} to {in_megahertz(edges.high)} MHz)\n")
 
   causes = found.likeliest_first(range, tuning)
-  for cause in causes.first_items(max_sources) { text.add("  {describe_cause(found, cause)}\n") }
+  for cause in causes.first_items(max_sources) {
+    text.add("  {describe_cause(found, cause, tuning)}\n")
+  }
+
   if causes.size > max_sources { text.add("  and {causes.size - max_sources} more\n") }
   text
 }
 
-fn describe_cause(found: Survey, cause: Cause) -> Text {
+fn describe_cause(found: Survey, cause: Cause, tuning: Tuning) -> Text {
   source = found.sources[cause.source]
   kilometers = (F64(source.meters_away) / 1000.0).to_fixed(1)
   how = "{channel_range(cause.hit.channels)} {describe_route(cause.hit.route)}"
-  "{how}: {describe_transmitter(source.transmitter)}, {kilometers} km"
+  line = "{how}: {describe_transmitter(source.transmitter)}, {kilometers} km"
+  if tuning.threshold is none { return line }
+
+  level = found.level_of(cause, tuning) else return "{line}, level unknown"
+  "{line}, {level} dBW/m2"
 }
 
 table describe_route(route: Route) -> Text {
@@ -86,10 +96,12 @@ fn describe_effect(review: Review) -> Text {
   if review.transmitter.emission is :unknown(_) { return "not flagged" }
 
   channels = if review.channels.is_empty() { "no channel" } else { channel_list(review.channels) }
-  if review.is_flagged {
+  if not review.is_flagged {
+    "not flagged, but would spoil {channels}"
+  } else if review.transmitter.bandwidth_doubt is not none {
     "only its carrier is flagged, and spoils {channels}"
   } else {
-    "not flagged, but would spoil {channels}"
+    "flagged at any level, and spoils {channels}"
   }
 }
 
