@@ -2,6 +2,7 @@
 import json { Json }
 import time { Date }
 import ./flags { Cause, FlaggedRange }
+import ./level { Decibels }
 import ./prediction { Tuning }
 import ./span { Span }
 import ./survey { Review, Survey }
@@ -9,6 +10,7 @@ import ./transmitters { Transmitter }
 
 data Report {
   date: Date,
+  threshold_dbw_m2: Decibels? = none,
   channel_count: Int,
   flagged_count: Int,
   transmitters: Counts,
@@ -16,7 +18,7 @@ data Report {
   review: List<ReviewEntry>,
 }
 
-data Counts { kept: Int, inactive: Int, too_far: Int, in_doubt: Int }
+data Counts { kept: Int, inactive: Int, too_far: Int, too_weak: Int? = none, in_doubt: Int }
 data Channels { first: Int, last: Int }
 
 data RangeEntry {
@@ -27,7 +29,13 @@ data RangeEntry {
   sources: List<SourceEntry>,
 }
 
-data SourceEntry { channels: Channels, harmonic: Int, folded: Bool, transmitter: TransmitterEntry }
+data SourceEntry {
+  channels: Channels,
+  harmonic: Int,
+  folded: Bool,
+  level_dbw_m2: Decibels? = none,
+  transmitter: TransmitterEntry,
+}
 
 data ReviewEntry {
   transmitter: TransmitterEntry,
@@ -53,12 +61,14 @@ Report is Json
 pub fn write(found: Survey, tuning: Tuning, day: Date, max_sources: Int) -> Text {
   report = Report {
     date: day,
+    threshold_dbw_m2: tuning.threshold,
     channel_count: tuning.band.channel_count,
     flagged_count: found.flagged_count(),
     transmitters: Counts {
       kept: found.sources.size,
       inactive: found.inactive_count,
       too_far: found.too_far_count,
+      too_weak: if tuning.threshold is none { none } else { found.too_weak_count },
       in_doubt: found.in_doubt_count(),
     },
     ranges: found.ranges.map(range => range_entry(found, range, tuning, max_sources)),
@@ -78,15 +88,16 @@ fn range_entry(found: Survey, range: FlaggedRange, tuning: Tuning, max_sources: 
     low_hz: edges.low,
     high_hz: edges.high,
     source_count: causes.size,
-    sources: causes.first_items(max_sources).map(cause => source_entry(found, cause)),
+    sources: causes.first_items(max_sources).map(cause => source_entry(found, cause, tuning)),
   }
 }
 
-fn source_entry(found: Survey, cause: Cause) -> SourceEntry {
+fn source_entry(found: Survey, cause: Cause, tuning: Tuning) -> SourceEntry {
   SourceEntry {
     channels: channels_in(cause.hit.channels),
     harmonic: cause.hit.route.harmonic,
     folded: cause.hit.route.is_folded,
+    level_dbw_m2: found.level_of(cause, tuning),
     transmitter: transmitter_entry(found.sources[cause.source].transmitter),
   }
 }

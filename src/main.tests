@@ -698,6 +698,42 @@ test "without a threshold, powers and losses have no effect" with scenarios {
   })
 }
 
+test "the report in JSON, with a threshold" with scenarios {
+  expected = `
+    {"date":"2027-01-08","threshold_dbw_m2":-100.0,"channel_count":400,"flagged_count":2,
+    "transmitters":{"kept":2,"inactive":0,"too_far":0,"too_weak":1,"in_doubt":1},
+    "ranges":[{"channels":{"first":50,"last":50},"low_hz":450000000,"high_hz":451000000,
+    "source_count":2,"sources":[{"channels":{"first":50,"last":50},"harmonic":2,"folded":false,
+    "transmitter":{"line":3,"license_id":"L1","holder":"Valley TV","site_id":"S2",
+    "site_name":"Lake Tower","frequency_hz":225250000,"bandwidth_hz":1000,"distance_m":55598}},
+    {"channels":{"first":50,"last":50},"harmonic":1,"folded":false,"level_dbw_m2":-90.0,
+    "transmitter":{"line":2,"license_id":"L2","holder":"Ridge Taxis","site_id":"S1",
+    "site_name":"Pine Ridge","frequency_hz":450500000,"bandwidth_hz":1000,"distance_m":20015}}]},
+    {"channels":{"first":275,"last":275},"low_hz":675000000,"high_hz":676000000,"source_count":1,
+    "sources":[{"channels":{"first":275,"last":275},"harmonic":3,"folded":false,
+    "transmitter":{"line":3,"license_id":"L1","holder":"Valley TV","site_id":"S2",
+    "site_name":"Lake Tower","frequency_hz":225250000,"bandwidth_hz":1000,"distance_m":55598}}]}],
+    "review":[{"transmitter":{"line":5,"license_id":"L2","holder":"Ridge Taxis","site_id":"S4",
+    "site_name":"Quarry","frequency_hz":462550000,"bandwidth_hz":12500},
+    "reasons":["the site has no coordinates"],"flagged":false,"channels":[{"first":62,
+    "last":62}]}]}
+    `
+  with_losses(() => {
+    write_file(
+      "f",
+      """
+        license_id,site_id,frequency,bandwidth,power
+        L2,S1,450.5 MHz,1 kHz,5 W
+        L1,S2,225.25 MHz,1 kHz,
+        L2,S1,460.5 MHz,1 kHz,10 mW
+        L2,S4,462.55 MHz,12.5 kHz,1 mW
+        """,
+    )
+    expect run_command("{dated} --format json --threshold -100")
+      == CommandResult { stdout: expected.replace("\n", "") + "\n" }
+  })
+}
+
 test "a threshold needs a column of power" with scenarios {
   with_losses(() => {
     write_file(
