@@ -324,32 +324,38 @@ test "matches the full model, from hertz to terahertz" (seed: Int) with scenario
       write_file("r", sample.receiver_file())
       write_file("f", sample.frequencies_file())
 
-      command = "{dated} --sources {sample.max_sources}"
-      if sample.rows.is_empty() {
-        for format in ["text", "json", "ranges"] {
-          expect run_command("{command} --format {format}") == no_rows()
-        }
-
-        continue
-      }
-
-      found = model.findings(sample)
-      outcome = CommandResult {
-        exit_code: if found.damaged == 0 { 0 } else { 1 },
-        stderr: model_reports.complaint(found),
-      }
-
-      expect run_command(command)
-        == CommandResult { ..outcome, stdout: model_reports.text_report(sample, found) }
-      expect run_command("{command} --format json")
-        == CommandResult { ..outcome, stdout: model_reports.json_report(sample, found) }
-      expect run_command("{command} --format ranges") == CommandResult {
-        ..outcome,
-        stdout: model_reports.ranges(found),
-        stderr: model_reports.reviews(found) + outcome.stderr,
-      }
+      expect_reports(sample)
+      expect_reports(samples.Sample { ..sample, threshold: sample.draw_threshold(edit rng) })
     }
   })
+}
+
+fn expect_reports(sample: samples.Sample) {
+  var command = "{dated} --sources {sample.max_sources}"
+  if sample.threshold is some(tenths) { command.add(" --threshold {samples.in_tenths(tenths)}") }
+  if sample.rows.is_empty() {
+    for format in ["text", "json", "ranges"] {
+      expect run_command("{command} --format {format}") == no_rows()
+    }
+
+    return
+  }
+
+  found = model.findings(sample)
+  outcome = CommandResult {
+    exit_code: if found.damaged == 0 { 0 } else { 1 },
+    stderr: model_reports.complaint(found),
+  }
+
+  expect run_command(command)
+    == CommandResult { ..outcome, stdout: model_reports.text_report(sample, found) }
+  expect run_command("{command} --format json")
+    == CommandResult { ..outcome, stdout: model_reports.json_report(sample, found) }
+  expect run_command("{command} --format ranges") == CommandResult {
+    ..outcome,
+    stdout: model_reports.ranges(found),
+    stderr: model_reports.reviews(found) + outcome.stderr,
+  }
 }
 
 test "a damaged file gives a report or a refusal" (position: u16, new_byte: u8?) with scenarios {

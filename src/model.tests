@@ -3,7 +3,7 @@
 import ./samples { Row, Sample }
 
 pub data Run { first: Int, last: Int }
-pub data Cause { row: Row, harmonic: Int, is_folded: Bool, channels: Run }
+pub data Cause { row: Row, harmonic: Int, is_folded: Bool, channels: Run, level: Int? }
 pub data Range { channels: Run, low: Int, high: Int, causes: List<Cause> }
 pub data Review { row: Row, reasons: List<Text>, is_flagged: Bool, channels: List<Run> }
 
@@ -12,19 +12,41 @@ pub data Findings {
   kept: Int,
   inactive: Int,
   too_far: Int,
+  too_weak: Int,
   in_doubt: Int,
   damaged: Int,
   ranges: List<Range>,
   reviews: List<Review>,
 }
 
-type Fate = kept | inactive | too_far | in_doubt
+type Fate = kept | inactive | too_far | too_weak | in_doubt
 
 pub fn has_signal(row: Row) -> Bool { row.flaw is :sound | :no_bandwidth | :too_wide }
 
-fn fate(row: Row) -> Fate {
+// In tenths of a dBW/m2.
+fn level_of(sample: Sample, row: Row, harmonic: Int) -> Int? {
+  if sample.threshold is none { return none }
+
+  own = try row.level()
+  if harmonic == 1 {
+    own
+  } else {
+    own - (sample.losses.first_items(harmonic - 1).last() else 0)
+  }
+}
+
+fn is_below(sample: Sample, level: Int?) -> Bool {
+  level is some(known) and sample.threshold is some(threshold) and known < threshold
+}
+
+fn has_damaged_power(sample: Sample, row: Row) -> Bool {
+  sample.threshold is not none and row.power.is_damaged
+}
+
+fn fate(sample: Sample, row: Row) -> Fate {
   if row.license.is_active == false { return :inactive }
   if row.site is :just_past | :overseas { return :too_far }
+  if is_below(sample, level_of(sample, row, 1)) { return :too_weak }
   if row.license.is_active is none or row.site.meters is none or not has_signal(row) {
     return :in_doubt
   }
@@ -32,13 +54,14 @@ fn fate(row: Row) -> Fate {
   :kept
 }
 
-fn is_damaged(row: Row) -> Bool {
+fn is_damaged(sample: Sample, row: Row) -> Bool {
   row.site is :moved | :unlisted
     or row.license is :unlisted
     or row.flaw is :half_hertz | :no_unit | :too_wide
+    or has_damaged_power(sample, row)
 }
 
-fn reasons(row: Row) -> List<Text> {
+fn reasons(sample: Sample, row: Row) -> List<Text> {
   flaw: Text = match row.flaw {
     :sound => ""
     :no_frequency => "no frequency is given"
@@ -51,7 +74,11 @@ fn reasons(row: Row) -> List<Text> {
     :too_wide => "the bandwidth reaches below 0 Hz"
   }
 
-  all: List<Text> = [row.site.reason, row.license.reason, flaw]
+  var all: List<Text> = [row.site.reason, row.license.reason, flaw]
+  if has_damaged_power(sample, row) {
+    all.push("the power \"{row.power.written.cell}\" can't be used")
+  }
+
   all.filter(reason => reason != "")
 }
 
@@ -103,13 +130,15 @@ fn causes_of(sample: Sample, row: Row) -> List<Cause> {
   ]
   var causes = List<Cause>()
   for harmonic in 1..=sample.harmonics {
+    level = level_of(sample, row, harmonic)
+    if is_below(sample, level) { continue }
     for (zone_low, zone_high, is_folded) in zones {
       low = max((harmonic * (2 * row.center - row.bandwidth)).floor_div(2), max(pass_low, zone_low))
       high =
         min((harmonic * (2 * row.center + row.bandwidth)).ceil_div(2), min(pass_high, zone_high))
       if low > high { continue }
       for channels in runs_where(sample, channel => meets(sample, channel, low, high)) {
-        causes.push(Cause { row, harmonic, is_folded, channels })
+        causes.push(Cause { row, harmonic, is_folded, channels, level })
       }
     }
   }
@@ -132,7 +161,8 @@ fn range_of(sample: Sample, channels: Run, all_causes: [Cause]) -> Range {
     high: min(Int(high), sample.start + sample.width),
     causes: causes.sorted_by(cause => {
       meters = cause.row.site.meters else panic("a kept row has a location")
-      (cause.harmonic, cause.is_folded, meters, cause.row.line, cause.channels.first)
+      strength = cause.level else Int.max_value()
+      (-strength, cause.harmonic, cause.is_folded, meters, cause.row.line, cause.channels.first)
     }),
   }
 }
@@ -141,26 +171,29 @@ fn review_of(sample: Sample, row: Row) -> Review {
   causes = causes_of(sample, row)
   Review {
     row,
-    reasons: reasons(row),
-    is_flagged: fate(row) == :kept,
+    reasons: reasons(sample, row),
+    is_flagged: fate(sample, row) == :kept,
     channels: runs_where(sample, channel => is_hit(causes, channel)),
   }
 }
 
 pub fn findings(sample: Sample) -> Findings {
   rows = sample.rows
-  causes = rows.filter(row => fate(row) == :kept).flat_map(row => causes_of(sample, row))
-  doubtful = rows.filter(row => fate(row) is :kept | :in_doubt and not reasons(row).is_empty())
+  causes = rows.filter(row => fate(sample, row) == :kept).flat_map(row => causes_of(sample, row))
+  doubtful = rows.filter(
+    row => fate(sample, row) is :kept | :in_doubt and not reasons(sample, row).is_empty()
+  )
   runs = runs_where(sample, channel => is_hit(causes, channel))
   Findings {
     flagged_count: List
       .filled_by(sample.channels, channel => is_hit(causes, channel))
       .count(mark => mark),
-    kept: rows.count(row => fate(row) == :kept),
-    inactive: rows.count(row => fate(row) == :inactive),
-    too_far: rows.count(row => fate(row) == :too_far),
-    in_doubt: rows.count(row => fate(row) == :in_doubt),
-    damaged: doubtful.count(is_damaged),
+    kept: rows.count(row => fate(sample, row) == :kept),
+    inactive: rows.count(row => fate(sample, row) == :inactive),
+    too_far: rows.count(row => fate(sample, row) == :too_far),
+    too_weak: rows.count(row => fate(sample, row) == :too_weak),
+    in_doubt: rows.count(row => fate(sample, row) == :in_doubt),
+    damaged: doubtful.count(row => is_damaged(sample, row)),
     ranges: runs.map(channels => range_of(sample, channels, causes)),
     reviews: doubtful.map(row => review_of(sample, row)),
   }

@@ -1,6 +1,6 @@
 // How the model's findings should be printed.
 import ./model { Cause, Findings, Range, Review, Run }
-import ./samples { Row, Sample }
+import ./samples { Row, Sample, in_tenths }
 
 fn run_text(run: Run) -> Text {
   if run.first == run.last { "{run.first}" } else { "{run.first}-{run.last}" }
@@ -20,7 +20,9 @@ pub fn reviews(found: Findings) -> Text {
     text.add("  {row_text(review.row)}\n")
     for reason in review.reasons { text.add("    {reason}\n") }
     channels = if review.channels.is_empty() { "no channel" } else { runs_text(review.channels) }
-    if review.is_flagged {
+    if review.is_flagged and review.row.flaw == :sound {
+      text.add("    flagged at any level, and spoils {channels}\n")
+    } else if review.is_flagged {
       text.add("    only its carrier is flagged, and spoils {channels}\n")
     } else if model.has_signal(review.row) {
       text.add("    not flagged, but would spoil {channels}\n")
@@ -59,12 +61,18 @@ pub fn text_report(sample: Sample, found: Findings) -> Text {
   var report = "Ignore {found.flagged_count} of {sample.channels} channels on 2027-01-08, "
   report.add("in {found.ranges.size} range{plural}.\n")
   report.add("Transmitters: {found.kept} kept, {found.inactive} inactive, ")
-  report.add("{found.too_far} too far, {found.in_doubt} in doubt.\n")
+  if sample.threshold is some(threshold) {
+    report.add("{found.too_far} too far, {found.too_weak} too weak, {found.in_doubt} in doubt.\n")
+    report.add("Threshold: {in_tenths(threshold)} dBW/m2.\n")
+  } else {
+    report.add("{found.too_far} too far, {found.in_doubt} in doubt.\n")
+  }
+
   for range in found.ranges {
     report.add("\n{run_text(range.channels)} ")
     report.add("({megahertz(range.low)} to {megahertz(range.high)} MHz)\n")
     for rank, cause in range.causes {
-      if rank < sample.max_sources { report.add(cause_text(cause)) }
+      if rank < sample.max_sources { report.add(cause_text(sample, cause)) }
     }
 
     left_out = range.causes.size - sample.max_sources
@@ -74,7 +82,7 @@ pub fn text_report(sample: Sample, found: Findings) -> Text {
   if found.reviews.is_empty() { report } else { "{report}\n{reviews(found)}" }
 }
 
-fn cause_text(cause: Cause) -> Text {
+fn cause_text(sample: Sample, cause: Cause) -> Text {
   var route = List<Text>()
   if cause.harmonic > 1 { route.push("harmonic {cause.harmonic}") }
   if cause.is_folded { route.push("folded") }
@@ -83,7 +91,13 @@ fn cause_text(cause: Cause) -> Text {
   meters = cause.row.site.meters else panic("a kept row has a location")
   tenths = (meters + 50) / 100
   distance = "{tenths / 10}.{tenths % 10} km"
-  "  {run_text(cause.channels)} {route.join(", ")}: {row_text(cause.row)}, {distance}\n"
+  level = match (sample.threshold, cause.level) {
+    (none, _) => ""
+    (_, none) => ", level unknown"
+    (_, some(known)) => ", {in_tenths(known)} dBW/m2"
+  }
+
+  "  {run_text(cause.channels)} {route.join(", ")}: {row_text(cause.row)}, {distance}{level}\n"
 }
 
 pub fn json_report(sample: Sample, found: Findings) -> Text {
@@ -91,11 +105,13 @@ pub fn json_report(sample: Sample, found: Findings) -> Text {
     ("kept", "{found.kept}"),
     ("inactive", "{found.inactive}"),
     ("too_far", "{found.too_far}"),
+    ("too_weak", if sample.threshold is none { absent } else { "{found.too_weak}" }),
     ("in_doubt", "{found.in_doubt}"),
   ])
 
   report = object([
     ("date", quoted("2027-01-08")),
+    ("threshold_dbw_m2", sample.threshold.map(in_tenths) else absent),
     ("channel_count", "{sample.channels}"),
     ("flagged_count", "{found.flagged_count}"),
     ("transmitters", counts),
@@ -121,6 +137,7 @@ fn cause_json(cause: Cause) -> Text {
     ("channels", run_json(cause.channels)),
     ("harmonic", "{cause.harmonic}"),
     ("folded", "{cause.is_folded}"),
+    ("level_dbw_m2", cause.level.map(in_tenths) else absent),
     ("transmitter", row_json(cause.row)),
   ])
 }
@@ -151,8 +168,12 @@ fn row_json(row: Row) -> Text {
 
 fn run_json(run: Run) -> Text { object([("first", "{run.first}"), ("last", "{run.last}")]) }
 
+// The value of a member that an object doesn't have.
+const absent: Text = ""
+
 fn object(members: [(Str, Text)]) -> Text {
-  "\{{members.map(((name, value)) => "{quoted(name)}:{value}").join(",")}}"
+  present = members.filter(((_, value)) => value != absent)
+  "\{{present.map(((name, value)) => "{quoted(name)}:{value}").join(",")}}"
 }
 
 fn array(items: [Text]) -> Text { "[{items.join(",")}]" }

@@ -1,5 +1,6 @@
 // Random receivers and registers of every size, and the files that describe them. This shares no
 // code with the program. The day is 2027-01-08, and the radius is 97,852 m.
+import math { pi }
 import random { Rng }
 
 // The distances were worked out separately, from the chord between the two places.
@@ -53,8 +54,11 @@ pub const licenses_file = """
 
 pub type Flaw = sound | no_frequency | half_hertz | no_unit | no_bandwidth | too_wide
 
-// A frequency as a table has it: its cell, and the cell in its unit's column.
+// A frequency or a power as a table has it: its cell, and the cell in its unit's column.
 pub data Written { cell: Text, unit: Text = "" }
+
+// `watts` is none if the power is unknown.
+pub data Power { written: Written, watts: F64? = none, is_damaged: Bool = false }
 
 pub data Row {
   line: Int,
@@ -65,6 +69,7 @@ pub data Row {
   bandwidth: Int,  // 0 if it's unusable
   written_center: Written,
   written_bandwidth: Written,
+  power: Power,
 }
 
 pub data Sample {
@@ -77,6 +82,8 @@ pub data Sample {
   passband: (Int, Int)?,
   max_sources: Int,
   rows: List<Row>,
+  losses: List<Int>,       // in tenths of a decibel
+  threshold: Int? = none,  // in tenths of a dBW/m2
 }
 
 pub const highest_frequency = 1_000_000_000_000_000
@@ -96,6 +103,7 @@ pub fn draw(edit rng: Rng, scale: Int) -> Sample {
     passband: (max(start - margins.0, 0), start + width + margins.1),
     max_sources: rng.between(1, 6),
     rows: [],
+    losses: List.filled_by(rng.below(4), _ => pick(edit rng, [0, 1, 100, 305, 600])),
   }
 
   if rng.chance(0.5) { sample.passband = none }
@@ -141,7 +149,57 @@ fn Sample.draw_row(self, edit rng: Rng, line: Int) -> Row {
       :too_wide => in_any_unit(edit rng, 2 * center + 1)
       else => in_any_unit(edit rng, bandwidth)
     },
+    power: draw_power(edit rng),
   }
+}
+
+fn draw_power(edit rng: Rng) -> Power {
+  match rng.below(8) {
+    0 => Power { written: Written { cell: pick(edit rng, ["", "0 W", "0.0 kw"]) } }
+    1 => {
+      cell = pick(edit rng, ["5 mw", "25", "-1 W", "100.1 dBW", "-71 dBm", "10001 MW", "lots"])
+      Power { written: Written { cell }, is_damaged: true }
+    }
+    2..=4 => {
+      (unit, watts) = pick(edit rng, [("mW", 0.001), ("w", 1.0), ("kW", 1000.0), ("MW", 1e6)])
+      tenths = pick(edit rng, [1, 10, 100, rng.between(1, 99_999)])
+      Power {
+        written: with_unit(edit rng, in_tenths(tenths), unit),
+        watts: F64(tenths) / 10.0 * watts,
+      }
+    }
+    else => {
+      (unit, watts) = pick(edit rng, [("dBW", 1.0), ("dBm", 0.001), ("DBW", 1.0)])
+      tenths = rng.between(-700, 1000)
+      Power {
+        written: with_unit(edit rng, in_tenths(tenths), unit),
+        watts: 10.0.pow(F64(tenths) / 100.0) * watts,
+      }
+    }
+  }
+}
+
+pub fn in_tenths(tenths: Int) -> Text {
+  "{if tenths < 0 { "-" } else { "" }}{tenths.abs() / 10}.{tenths.abs() % 10}"
+}
+
+// The lowest tenth of a dBW/m2 that, over the whole sphere, comes to the power. It takes no
+// logarithm.
+pub fn Row.level(self) -> Int? {
+  watts = try @power.watts
+  radius = F64(max(try @site.meters, 1))
+  var tenths = -3000
+  while 10.0.pow(F64(tenths) / 100.0) * 4.0 * pi * radius * radius < watts { tenths += 1 }
+  tenths
+}
+
+// Chance alone would seldom put a threshold within a tenth of a signal's or a harmonic's level.
+pub fn Sample.draw_threshold(self, edit rng: Rng) -> Int {
+  levels = @rows.filter_map(row => row.level())
+  if levels.is_empty() or rng.chance(0.2) { return rng.between(-2500, 100) }
+
+  losses = @losses + [0]
+  levels[rng.below(levels.size)] - losses[rng.below(losses.size)] + rng.between(-1, 1)
 }
 
 // Chance alone would never put a signal within a hertz of an edge of a channel or of the band.
@@ -160,7 +218,10 @@ fn in_any_unit(edit rng: Rng, frequency: Int) -> Written {
   unit = ["Hz", "kHz", "MHz", "ghz", "THZ"][step]
   digits = frequency.zero_pad(3 * step + 1)
   point = digits.size - 3 * step
-  number = "{digits[..point]}.{digits[point..]}".trim_suffix(".")
+  with_unit(edit rng, "{digits[..point]}.{digits[point..]}".trim_suffix("."), unit)
+}
+
+fn with_unit(edit rng: Rng, number: Str, unit: Str) -> Written {
   match rng.below(3) {
     0 => Written { cell: "{number} {unit}" }
     1 => Written { cell: "{number}{unit}", unit }
@@ -178,17 +239,24 @@ pub fn Sample.receiver_file(self) -> Text {
     text.add(", \"passband\": \{\"low\": \"{low} Hz\", \"high\": \"{high} Hz\"}")
   }
 
+  if not @losses.is_empty() {
+    text.add(", \"harmonic_loss_db\": [{@losses.map(in_tenths).join(", ")}]")
+  }
+
   text + "}"
 }
 
 // Blank lines fill the gaps between the rows' line numbers.
 pub fn Sample.frequencies_file(self) -> Text {
-  var lines: List<Text> = ["bandwidth,bandwidth_unit,site_id,frequency_unit,frequency,license_id"]
+  var lines: List<Text> = [
+    "bandwidth,bandwidth_unit,site_id,frequency_unit,frequency,license_id,power_unit,power",
+  ]
   for row in @rows {
     lines.grow_to(row.line - 1, "")
     bandwidth = "{row.written_bandwidth.cell},{row.written_bandwidth.unit}"
     center = "{row.written_center.unit},{row.written_center.cell}"
-    lines.push("{bandwidth},{row.site.id},{center},{row.license.id}")
+    power = "{row.power.written.unit},{row.power.written.cell}"
+    lines.push("{bandwidth},{row.site.id},{center},{row.license.id},{power}")
   }
 
   lines.join("\n")
