@@ -5,18 +5,19 @@ rows=${ROWS:-300000}
 
 cat > receiver.json <<'END'
 {"latitude": 10, "longitude": 10, "radius_km": 50, "band_start": "0 Hz",
- "sample_rate": "20 GHz", "channels": 10000000, "harmonics": 3}
+ "sample_rate": "20 GHz", "channels": 10000000, "harmonics": 3, "harmonic_loss_db": [50, 20]}
 END
 
 # Of every four transmitters, one is kept, one is far, one has no location and one is inactive.
+# Those that are kept are 11.1 km away, and by turns at -61.9 and -121.9 dBW/m2.
 awk -v rows="$rows" 'BEGIN {
   print "site_id,latitude,longitude" > "sites.csv"
   print "license_id,status" > "licenses.csv"
-  print "license_id,site_id,frequency,bandwidth" > "frequencies.csv"
+  print "license_id,site_id,frequency,bandwidth,power" > "frequencies.csv"
   for (i = 0; i < rows; i++) {
     print "S" i "," (i % 4 == 1 ? "20,20" : i % 4 == 2 ? "," : "10.1,10") > "sites.csv"
     print "L" i "," (i % 4 == 3 ? "expired" : "active") > "licenses.csv"
-    print "L" i ",S" i "," i ".25 kHz,10 Hz" > "frequencies.csv"
+    print "L" i ",S" i "," i ".25 kHz,10 Hz," (i % 8 == 0 ? "1 kW" : "0 dBm") > "frequencies.csv"
   }
 }'
 
@@ -40,3 +41,13 @@ grep -q "^Transmitters: $quarter kept, $quarter inactive, $quarter too far, $qua
 
 flag --format json > report.json
 grep -q "\"flagged_count\":$(grep -c . expected)," report.json
+
+# With a threshold, half of those are too weak, and the rest lose their second harmonics.
+awk -v rows="$rows" 'BEGIN { for (i = 0; i < rows; i += 8) print i "\n" 3 * i }' |
+  sort -nu > expected
+flag --threshold -100 --format ranges > ranges 2> review
+tr , '\n' < ranges | cmp expected -
+
+eighth=$((rows / 8))
+flag --threshold -100 > report
+grep -q "^Transmitters: $eighth kept, .* $quarter too far, $eighth too weak, $quarter in doubt" report
