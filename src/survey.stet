@@ -252,17 +252,19 @@ pub fn Review.doubts(self) -> List<Doubt> {
   doubts
 }
 
-// The level of the signal or harmonic that's behind a cause, if it's known.
+// The level of the signal or harmonic that's behind a cause, if it's known and there's a threshold.
 pub fn Survey.level_of(self, cause: Cause, tuning: Tuning) -> Decibels? {
   require cause.source < @sources.size
   claim (result is none) == (@tenths_of(cause, tuning) is none)
   claim if result is some(level) { @tenths_of(cause, tuning) == level.units }
 
+  if tuning.threshold is none { return none }
   own = try @sources[cause.source].transmitter.level
   own - tuning.loss(cause.hit.route.harmonic)
 }
 
 spec fn Survey.tenths_of(self, cause: Cause, tuning: Tuning) -> Int? {
+  if tuning.threshold is none { return none }
   source = try @sources.get(cause.source)
   own = try source.transmitter.level
   own.units - tuning.tenths_lost(cause.hit.route.harmonic)
@@ -275,6 +277,9 @@ pub fn Survey.likeliest_first(self, range: FlaggedRange, tuning: Tuning) -> List
   claim is_permutation(result, range.causes)
   claim every i in 1..result.size { not @is_likelier(result[i], result[i - 1], tuning) }
 
+  // With no levels to compare, the smaller key sorts faster.
+  if tuning.threshold is none { return range.causes.sorted_by(cause => @rank_in_tie(cause)) }
+
   range.causes.sorted_by(cause => {
     weakness = if @level_of(cause, tuning) is some(level) {
       -i128(level.units)
@@ -282,9 +287,15 @@ pub fn Survey.likeliest_first(self, range: FlaggedRange, tuning: Tuning) -> List
       i128.min_value()
     }
 
-    route = cause.hit.route
-    (weakness, route.harmonic, route.is_folded, @sources[cause.source].meters_away, cause.source)
+    (weakness, @rank_in_tie(cause))
   })
+}
+
+fn Survey.rank_in_tie(self, cause: Cause) -> (Int, Bool, Int, Int) {
+  require cause.source < @sources.size
+
+  route = cause.hit.route
+  (route.harmonic, route.is_folded, @sources[cause.source].meters_away, cause.source)
 }
 
 spec fn Survey.is_likelier(self, cause: Cause, other: Cause, tuning: Tuning) -> Bool {
