@@ -142,6 +142,13 @@ pub fn survey(register: [Transmitter], tuning: Tuning, radius_meters: Int) -> Su
     }
   }
 
+  // No threshold can rule out one whose location is unknown, unless it's inactive anyway.
+  claim every transmitter in register {
+    if transmitter.meters_away is :unknown(_) and transmitter.is_active is not :known(false) {
+      any review in result.reviews { review.transmitter == transmitter }
+    }
+  }
+
   // Nobody else is reviewed, and nobody twice.
   claim result.reviews.map(review => review.transmitter)
     == register.filter(transmitter => needs_review(transmitter, tuning, radius_meters))
@@ -326,12 +333,14 @@ pub proof fn every_row_is_counted(
   licenses: Licenses,
   sites: Sites,
   telescope: Receiver,
-  reads_power: Bool,
+  threshold: Decibels?,
 ) {
+  spec tuning = Tuning { ..telescope.tuning, threshold }
+  spec reads_power = threshold is not none
   claim if transmitters.join(
     frequencies, licenses, sites, telescope.location, reads_power,
   ) returns register {
-    if survey(register, telescope.tuning, telescope.radius_meters) returns found {
+    if survey(register, tuning, telescope.radius_meters) returns found {
       Table(frequencies, "license_id").records().size
         == found.sources.size
           + found.inactive_count
@@ -339,5 +348,48 @@ pub proof fn every_row_is_counted(
           + found.too_weak_count
           + found.in_doubt_count()
     }
+  }
+}
+
+// Raising the threshold never flags a new channel, and nor does setting one.
+pub proof fn raising_flags_nothing_new(
+  register: [Transmitter],
+  tuning: Tuning,
+  radius_meters: Int,
+  raised: Decibels,
+  channel: Int,
+) {
+  require if tuning.threshold is some(threshold) { threshold <= raised }
+  claim if survey(register, tuning, radius_meters) returns before {
+    if survey(register, Tuning { ..tuning, threshold: raised }, radius_meters) returns after {
+      if flags.is_flagged(after.ranges, channel) { flags.is_flagged(before.ranges, channel) }
+    }
+  }
+
+  higher = Tuning { ..tuning, threshold: raised }
+  prove every arrival: Arrival, route: Route {
+    if higher.spoils(arrival, route, channel) { tuning.spoils(arrival, route, channel) }
+  }
+}
+
+// A signal is flagged wherever it lands, whatever the losses are, unless there's both a threshold
+// and a level to compare with it. Even then, one that's strong enough loses nothing by folding.
+pub proof fn only_weak_signals_are_dropped(
+  register: [Transmitter],
+  tuning: Tuning,
+  radius_meters: Int,
+  transmitter: Transmitter,
+  route: Route,
+  channel: Int,
+) {
+  require register.has(transmitter), is_active_and_near(transmitter, radius_meters)
+  require transmitter.emission is :known(emission) and tuning.overlaps(emission, route, channel)
+  claim if survey(register, tuning, radius_meters) returns found {
+    flags.is_flagged(found.ranges, channel)
+      or (tuning.threshold is some(threshold)
+        and transmitter.level is some(level)
+        and (level < threshold
+          or (route.harmonic > 1
+            and any loss in tuning.harmonic_losses { level.units - loss.units < threshold.units })))
   }
 }
