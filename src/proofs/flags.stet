@@ -23,5 +23,7 @@ pub proof fn widths_add_up(ranges: [FlaggedRange], channel_count: Int) {
     channel => is_flagged(earlier, channel),
   )
   prove range_list(low, end).count(channel => is_flagged(ranges, channel)) == end - low
+
+  // No channel past the last range is flagged.
   prove range_list(end, channel_count).count(channel => is_flagged(ranges, channel)) == 0
 }
