@@ -19,6 +19,7 @@ number is that of the transmitter's row in the table of frequencies.
 |-|-|
 | `--date YYYY-MM-DD` | The day of the observation. It's today in UTC by default. |
 | `--sources N` | How many sources to name for each range, likeliest first. It's 5 by default. |
+| `--threshold LEVEL` | The weakest level worth flagging, in dBW/m2, with at most one decimal place. Without it, power is ignored. |
 | `--format json` | The same report as JSON, with frequencies in hertz. |
 | `--format ranges` | Just `19,57,166-171,393-399`. The list for review goes to standard error. |
 
@@ -26,6 +27,32 @@ The exit code is 0 for a whole report, and 1 for a whole report in which some tr
 review because its entries can't be read or joined. It's 2 if a file or an option can't be used,
 and 3 if the report couldn't be written, which includes a list for review on standard error. It's
 141 if the report's reader goes away, and 102 if memory runs out.
+
+## Flagging only what's strong enough
+With `--threshold -150`, the command above prints
+[example/threshold_report.txt](example/threshold_report.txt). The taxis' third harmonics are dropped,
+which frees channel 57, and each source has its level:
+
+    Transmitters: 4 kept, 1 inactive, 1 too far, 0 too weak, 1 in doubt.
+    Threshold: -150.0 dBW/m2.
+
+    19 (419 to 420 MHz)
+      19 harmonic 2, folded: line 5, 190.1 MHz, license L2 (Ridge Taxis), site S1 (Pine Ridge), 20.0 km, -143.0 dBW/m2
+
+A transmitter's level is its power in dBW minus 10 log10(4πd²), rounded up to a tenth, where d is its
+distance in meters, and at least 1. A harmonic is lower by the receiver's `harmonic_loss_db`, and
+folding loses nothing. A signal or harmonic below the threshold spoils nothing, and a transmitter whose
+own level is below it is counted as too weak. If the power or the location is unknown, so is the level,
+and no threshold drops it. Sources of unknown level come first, and then the strongest.
+
+JSON gains `threshold_dbw_m2`, `too_weak` and each source's `level_dbw_m2`, which is left out if it's
+unknown.
+
+**A level is only an estimate.**
+- Power is taken as radiated equally in all directions (EIRP). If the register gives ERP, add 2.15 dB
+  to it, or lower the threshold by 2.2.
+- No terrain is in the way.
+- Each signal is judged alone, so weak ones aren't added up, even if they share a channel.
 
 ## The register
 Three UTF-8 tables, each with a header row, divided by commas, semicolons, tabs or bars. Columns may
@@ -37,7 +64,7 @@ all-clear.
 |-|-|-|
 | sites | `site_id`, `latitude`, `longitude` | `name` |
 | licenses | `license_id`, `status` | `holder`, `starts`, `expires` |
-| frequencies | `license_id`, `site_id`, `frequency`, `bandwidth` | `frequency_unit`, `bandwidth_unit` |
+| frequencies | `license_id`, `site_id`, `frequency`, `bandwidth`, and `power` with a threshold | `frequency_unit`, `bandwidth_unit`, `power_unit` |
 
 The table of licenses is refused if it has no `expires` column and a heading contains "expir", in any
 case, or if it has no `starts` column and a heading contains "start". Rename that column. Other
@@ -46,6 +73,11 @@ headings, such as `valid_to`, are still ignored, along with their dates. A table
 Coordinates are decimal degrees north and east, and dates are YYYY-MM-DD. A frequency is the
 signal's center. It and the bandwidth each need a unit (Hz, kHz, MHz, GHz or THz), in the cell, as
 in `98.5 MHz`, or in the unit column. [NOTES.md](NOTES.md) has the statuses and the finer rules.
+
+A power is a plain decimal in W, kW, mW, MW, dBW or dBm, with its unit in the cell or in the unit
+column. Units ignore case, except that mW and MW must be written just so. Only decibels may be negative.
+A blank or zero watts is unknown. Anything else that can't be read, or is outside -100 to 100 dBW, is
+unknown and damaged: its transmitter is reviewed, with exit code 1, unless it's inactive or too far.
 
 **A canceled license is inactive on every date,** since the register doesn't say when it was
 canceled. So its transmitters aren't flagged even for an old observation, when they may have been on
@@ -65,6 +97,7 @@ A JSON file, such as [example/receiver.json](example/receiver.json).
 | `band_start` | The band's lowest sky frequency. Signals fold at the band's two edges, so with no mixer this is a multiple of half the sample rate. |
 | `channels` | How many equal channels the band has. They're numbered from 0. |
 | `harmonics` | The highest multiple to include, from 1 (the signal alone) to 1000. |
+| `harmonic_loss_db` | Optional. How far harmonic 2, 3 and so on are below the signal, as in `[60, 70]`. The last serves for the rest. There has to be at least one, and each is 0 or more, with at most one decimal place. Without it there's no loss, and without a threshold it has no effect. |
 | `channel_order` | Optional. `"ascending"`, the default, or `"descending"` if channel 0 is at the top. |
 | `channel_alignment` | Optional. `"edge"`, the default, or `"center"` if channel 0 is centered on the band's edge, as an FFT's first bin is. |
 | `passband` | Optional. The `low` and `high` of what the analog filter lets through. Without it, every frequency folds in. |
@@ -79,8 +112,8 @@ return, and don't rule out a crash.
 
 Proved about the register, if its tables are accepted:
 - Each row of frequencies that isn't blank becomes exactly one transmitter, with that row's signal
-  and the license and site that it names. The counts of kept, inactive, too far and in doubt are each
-  right, and add up to those rows. There's at least one such row.
+  and the license and site that it names. The counts of kept, inactive, too far, too weak and in doubt
+  are each right, given the levels, and add up to those rows. There's at least one such row.
 - A frequency is never rounded or guessed. It's accepted if, and only if, it's a plain decimal with a
   known unit that comes to a whole number of hertz, up to 1000 THz, and then it's exactly that number.
   A unit that's given twice has to be the same. The receiver's frequencies are read exactly too, and a
@@ -89,20 +122,26 @@ Proved about the register, if its tables are accepted:
   statuses and terms in NOTES.md. Otherwise it's in doubt.
 - A site's location is known if, and only if, it's listed and all its rows give the same valid place,
   other than 0, 0.
+- If power isn't asked for, no transmitter has a level or a doubt about its power.
 
-Proved about the findings, for any receiver and any transmitters:
+Proved about the findings, for any receiver, any threshold and any transmitters at any levels:
 - A channel is flagged if, and only if, it overlaps the signal or a harmonic of an active transmitter
-  within the radius, directly or after folding, as far as the passband lets that through. Here a
-  signal's edges are rounded outward to whole hertz, touching counts as overlapping, and a signal with
-  no usable bandwidth is just its carrier. The count of flagged channels is right.
+  within the radius, directly or after folding, as far as the passband lets that through, and that
+  signal or harmonic isn't known to be below the threshold. Here a signal's edges are rounded outward
+  to whole hertz, touching counts as overlapping, and a signal with no usable bandwidth is just its
+  carrier. The count of flagged channels is right.
+- Raising the threshold never flags a new channel, and nor does setting one. Without one, levels and
+  losses drop nothing, and don't affect the ranking.
 - Each range is traced to just the transmitters that spoil it, by the right harmonic and route. A
-  source has its transmitter's distance, and sources are ranked by harmonic, folding and distance.
+  source has its transmitter's distance, and its level less the harmonic's loss. Sources are ranked
+  with unknown levels first, then by level, harmonic, folding and distance.
 - The ranges are in order, and no two overlap or adjoin.
 - A range's frequencies cover all of its channels that's in the band, with less than a hertz to spare
   at each end.
 - A transmitter is listed for review, once, if and only if its location, license, frequency or
-  bandwidth isn't known, and it isn't known to be inactive or too far. Its entry has all its doubts
-  and just the channels that it would spoil, and is marked as flagged just when it's been kept.
+  bandwidth isn't known or its power is in doubt, and it isn't known to be inactive, too far or too
+  weak. One with no known location is never too weak. Its entry has all its doubts and just the
+  channels that it would spoil, and is marked as flagged just when it's been kept.
 
 Only tested:
 - Choosing the separator, repairing quotes and line endings, noticing rows that stray quotes hide, and
@@ -110,6 +149,8 @@ Only tested:
   line endings or both has to give every row or be refused. Tables of licenses are generated with
   proper, near and unrelated headings. The command is run on damaged files.
 - The distance between two places, which is compared with a second formula.
+- Reading a power, and working out a transmitter's own level from it. Both use floats, and are compared
+  with second formulas.
 - The receiver's other settings, and that each step is handed the right file, day and settings.
 - Line numbers, the names of holders and sites, the wording of doubts, whether a doubt is a blank or
   damage, and the exit code.
@@ -117,9 +158,11 @@ Only tested:
 
 The whole command is also compared with an independent model, on random receivers whose bands are
 10 Hz to 100 THz wide. Those have up to 200 channels and 4 harmonics, and registers of up to 11 rows in
-mixed units. All three formats, standard error and the exit code have to match byte for byte. A script
-checks the ranges and counts for 300,000 transmitters and 10 million channels.
+mixed units. All three formats, standard error and the exit code have to match byte for byte, with a
+threshold and without. A script checks the ranges and counts for 300,000 transmitters and 10 million
+channels, both ways too.
 
 Everything is held in memory. Two million transmitters took about 5 seconds and 1 to 2 GB, with 3
 harmonics. Memory also grows with the harmonics that get through: 20 million of them took 2.4 GB.
-Each transmitter has its own copy of its holder's and its site's names.
+Each transmitter has its own copy of its holder's and its site's names. A threshold that drops nothing
+added up to 45% to the time, and 20% to the memory.

@@ -6,5 +6,6 @@
   "sample_rate": "800 MHz",
   "channels": 400,
   "harmonics": 3,
+  "harmonic_loss_db": [60, 70],
   "passband": {"low": "380 MHz", "high": "900 MHz"}
 }

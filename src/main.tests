@@ -366,7 +366,7 @@ test "a damaged file gives a report or a refusal" (position: u16, new_byte: u8?)
     if new_byte is some(byte) { bytes[index] = byte } else { bytes.truncate(index) }
     write_file(name, bytes)
 
-    outcome = run_command(dated)
+    outcome = run_command(dated + each("", " --threshold -150"))
     if outcome.exit_code == 2 {
       expect outcome.stdout == "" and outcome.stderr.starts_with("flagger: {name}: ")
     } else {

@@ -23,6 +23,9 @@ expect_exit() {
 expect_exit 0 flag --frequencies frequencies.csv
 diff report.txt out
 
+expect_exit 0 flag --frequencies frequencies.csv --threshold -150
+diff threshold_report.txt out
+
 expect_exit 2 flag --frequencies missing
 grep -q 'missing: no such file or folder' err
 
