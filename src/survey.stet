@@ -121,6 +121,8 @@ pub fn survey(register: [Transmitter], tuning: Tuning, radius_meters: Int) -> Su
       and is_active_and_near(source.transmitter, radius_meters)
       and source.transmitter.emission == :known(source.emission)
       and source.transmitter.meters_away == :known(source.meters_away)
+      and source.arrival().emission == source.emission
+      and source.arrival().level == source.transmitter.level
   }
 
   // Each of them is a source once, in the register's order.

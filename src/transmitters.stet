@@ -159,6 +159,8 @@ fn transmitter_in(
 
 // Also returns any doubt about the power, whether or not the location is known.
 fn level_in(row: Row, meters_away: Fact<Int>) -> (Decibels?, Doubt?) {
+  claim result.0 is none or (meters_away is :known(_) and result.1 is none)
+
   text = row.cell("power")
   match (power.parse(text, row.cell("power_unit")), meters_away) {
     (:dbw(dbw), :known(meters)) => (level.at_distance(dbw, meters), none)
