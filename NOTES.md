@@ -1,11 +1,18 @@
 # Notes
 
+## Open question
+Should ranges that meet once they're widened stay apart? The ticket for `--guard` says that each range
+keeps its own sources, which would list ranges that overlap or adjoin, against rule 6. So those are
+joined into one range, with the sources of them all, and `--sources` limits that one list. The same
+channels are flagged either way.
+
 ## Rules that must always hold
 1. No spoiled channel is missed. If any part of a channel overlaps a signal or one of its harmonics,
    directly or after folding, the channel is flagged. A threshold drops only the signals and harmonics
-   that are known to be below it, and raising it never flags a new channel.
+   that are known to be below it, and raising it never flags a new channel. With a guard of N, every
+   channel within N of a spoiled one is flagged too.
 2. No clean channel is thrown away. Every flagged channel overlaps a predicted signal that isn't known
-   to be below the threshold.
+   to be below the threshold, or is within the guard of one that does.
 3. Every flagged range names the transmitters that spoil it, and no others.
 4. No transmitter vanishes. Every row of frequencies is counted, or the run stops and says why. A
    transmitter is left out only if it's known to be inactive, too far away or too weak. One with no
@@ -14,6 +21,8 @@
 6. The list is compact. Its ranges are in order, and no two overlap or adjoin.
 7. A report is never made from a table of frequencies that has no rows.
 8. Without a threshold, the columns of power and the harmonics' losses change nothing in a report.
+9. A guard of 0 changes nothing in a report. No guard changes the counts of transmitters, the list for
+   review, the exit code or the channels that are given for a source.
 
 ## Other rules
 Licenses
@@ -63,6 +72,12 @@ Power and levels, with a threshold
   reaches the band is too weak to flag.
 - A damaged power is the last reason in an entry for review. By itself, it leaves the transmitter kept
   and flagged at any level. A blank power or one of zero watts is no reason for review.
+
+The guard
+- It's written in digits, of which there may be any number, with or without a plus sign. So 2.0 and 1e3
+  are refused. A report gives it in full, without leading zeros, even if it's wider than the band.
+- It isn't mirrored at the band's edges. A signal that flags no channel gets no guard, even if it's
+  just outside the passband or just past the last centered channel.
 
 The report
 - A transmitter in doubt, such as one with no known location, is reviewed and not flagged, even if it
