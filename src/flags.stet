@@ -138,3 +138,27 @@ fn add(edit ranges: List<FlaggedRange>, cause: Cause) {
     ranges.push(FlaggedRange { channels, causes: [cause] })
   }
 }
+
+// Adds `guard` channels to both ends of each range, as far as the band goes. Ranges that then
+// overlap or adjoin become one. A cause keeps just the channels that its signal overlaps.
+pub fn widen(
+  take ranges: List<FlaggedRange>,
+  guard: Size,
+  channel_count: Int,
+) -> List<FlaggedRange> {
+  if guard == 0 { return ranges }
+
+  var widened = List<FlaggedRange>()
+  for range in take ranges {
+    low = max(range.channels.low - guard, 0)
+    high = min(range.channels.high + guard, channel_count - 1)
+    if edit widened.last() is some(last) and low - 1 <= last.channels.high {
+      last.channels.high = high
+      last.causes.append(range.causes)
+    } else {
+      widened.push(FlaggedRange { channels: Span { low, high }, causes: range.causes })
+    }
+  }
+
+  widened
+}
