@@ -18,6 +18,15 @@ pub spec fn is_spoiled(tuning: Tuning, arrivals: [Arrival], channel: Int) -> Boo
   }
 }
 
+// Whether this is one of the band's channels, and is spoiled or within the guard of one that is.
+pub spec fn is_given_up(tuning: Tuning, arrivals: [Arrival], channel: Int) -> Bool {
+  guard = tuning.guard.channels
+  0 <= channel < tuning.band.channel_count
+    and any spoiled in (channel - guard)..=(channel + guard) {
+      is_spoiled(tuning, arrivals, spoiled)
+    }
+}
+
 spec fn is_hit(causes: [Cause], channel: Int) -> Bool {
   any cause in causes { cause.hit.channels.has(channel) }
 }
@@ -42,6 +51,19 @@ pub spec fn FlaggedRange.is_explained(self) -> Bool {
   every channel: Int {
     @channels.has(channel) == any cause in @causes { cause.hit.channels.has(channel) }
   }
+}
+
+// A widened range has its causes' channels, and just those others that are within the guard of one.
+pub spec fn FlaggedRange.is_explained_with(self, guard: Int, channel_count: Int) -> Bool {
+  (every cause in @causes {
+    @channels.has(cause.hit.channels.low) and @channels.has(cause.hit.channels.high)
+  })
+    and every channel: Int {
+      @channels.has(channel)
+        == (0 <= channel < channel_count and any cause in @causes {
+          cause.hit.channels.low - guard <= channel <= cause.hit.channels.high + guard
+        })
+    }
 }
 
 // A range's channels and sources all exist, so a report can look them up.

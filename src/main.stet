@@ -3,6 +3,7 @@ import cli
 import io
 import system
 import time { Date }
+import ./guard { Guard }
 import ./input { Unusable }
 import ./json_report
 import ./level { Decibels }
@@ -24,12 +25,15 @@ data Options {
   format: Format = :text,    // how to write the report
   sources: SourceCount = 5,  // how many sources to name for each range
   threshold: Decibels?,      // the weakest level worth flagging, in dBW/m2
+  guard: Guard = Guard {},   // how many more channels to ignore on each side of a range
 }
 
 type Format = text | json | ranges
 type SourceCount = Int where it >= 1
 
-Options is cli.Cli { format as "--format", threshold as "--threshold LEVEL" }
+Options is cli.Cli {
+  format as "--format", threshold as "--threshold LEVEL", guard as "--guard N"
+}
 
 // The report is whole, but some transmitters are in doubt because their rows are damaged.
 const exit_damaged: u8 = 1
@@ -55,7 +59,7 @@ fn run(options: Options) -> u8 {
   day = options.date else time.date(Clock.now())
   telescope = load(options.receiver, text => receiver.parse(text))
   register = load_register(options, telescope, day)
-  tuning = Tuning { ..telescope.tuning, threshold: options.threshold }
+  tuning = Tuning { ..telescope.tuning, threshold: options.threshold, guard: options.guard }
   found = survey.survey(register, tuning, telescope.radius_meters)
 
   report = match options.format {

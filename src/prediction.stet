@@ -1,5 +1,6 @@
 // Works out each way in which one transmitter's signal can reach the receiver's channels.
 import ./band { Band }
+import ./guard { Guard }
 import ./hertz { Hertz }
 import ./level { Decibels, Loss }
 import ./span { Span }
@@ -20,6 +21,7 @@ pub data Tuning {
   // for harmonic 2, 3 and so on, and the last serves for the rest
   harmonic_losses: List<Loss> = [],
   threshold: Decibels? = none,  // the weakest level that spoils a channel
+  guard: Guard = Guard {},      // widens the flagged ranges, but spoils nothing
 }
 
 pub data Route { harmonic: Harmonic, is_folded: Bool }

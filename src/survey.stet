@@ -110,10 +110,11 @@ pub fn survey(register: [Transmitter], tuning: Tuning, radius_meters: Int) -> Su
     }
   }
 
-  // Nothing else is: each flag comes from a source, and each source is such a transmitter.
+  // Nothing else is: a flag comes from a source or its guard, and each source is such a
+  // transmitter.
   claim every channel: Int {
     flags.is_flagged(result.ranges, channel)
-      == flags.is_spoiled(tuning, result.sources.map(source => source.arrival()), channel)
+      == flags.is_given_up(tuning, result.sources.map(source => source.arrival()), channel)
   }
 
   claim every source in result.sources {
@@ -190,7 +191,10 @@ pub fn survey(register: [Transmitter], tuning: Tuning, radius_meters: Int) -> Su
       + result.in_doubt_count()
 
   claim every range in result.ranges { range.is_in_bounds(tuning, result.sources.size) }
-  claim every range in result.ranges { range.is_explained() }
+  claim every range in result.ranges {
+    range.is_explained_with(tuning.guard.channels, tuning.band.channel_count)
+  }
+
   claim flags.is_compact(result.ranges)
 
   // The number of channels to ignore counts each flagged channel once.
@@ -199,8 +203,9 @@ pub fn survey(register: [Transmitter], tuning: Tuning, radius_meters: Int) -> Su
   }
 
   sources = register.filter_map(transmitter => source_of(transmitter, tuning, radius_meters))
+  spoiled = flags.flag(tuning, sources.map(source => source.arrival()))
   Survey {
-    ranges: flags.flag(tuning, sources.map(source => source.arrival())),
+    ranges: flags.widen(spoiled, tuning.guard.channels, tuning.band.channel_count),
     sources,
     reviews: register.filter_map(transmitter => review_of(transmitter, tuning, radius_meters)),
     inactive_count: register.count(each => judge(each, tuning, radius_meters) is :inactive),

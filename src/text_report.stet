@@ -16,6 +16,11 @@ pub fn write(found: Survey, tuning: Tuning, day: Date, max_sources: Int) -> Text
   if tuning.threshold is not none { report.add("{found.too_weak_count} too weak, ") }
   report.add("{found.in_doubt_count()} in doubt.\n")
   if tuning.threshold is some(threshold) { report.add("Threshold: {threshold} dBW/m2.\n") }
+  if tuning.guard.channels > 0 {
+    noun = if tuning.guard.channels == 1 { "channel" } else { "channels" }
+    report.add("Guard: {tuning.guard} {noun} on each side.\n")
+  }
+
   for range in found.ranges {
     report.add(describe_range(found, range, tuning, max_sources))
   }
