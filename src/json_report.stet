@@ -2,6 +2,7 @@
 import json { Json }
 import time { Date }
 import ./flags { Cause, FlaggedRange }
+import ./guard { Guard }
 import ./level { Decibels }
 import ./prediction { Tuning }
 import ./span { Span }
@@ -11,6 +12,7 @@ import ./transmitters { Transmitter }
 data Report {
   date: Date,
   threshold_dbw_m2: Decibels? = none,
+  guard_channels: json.Number? = none,
   channel_count: Int,
   flagged_count: Int,
   transmitters: Counts,
@@ -62,6 +64,7 @@ pub fn write(found: Survey, tuning: Tuning, day: Date, max_sources: Int) -> Text
   report = Report {
     date: day,
     threshold_dbw_m2: tuning.threshold,
+    guard_channels: guard_entry(tuning.guard),
     channel_count: tuning.band.channel_count,
     flagged_count: found.flagged_count(),
     transmitters: Counts {
@@ -76,6 +79,11 @@ pub fn write(found: Survey, tuning: Tuning, day: Date, max_sources: Int) -> Text
   }
 
   json.encode(report) + "\n"
+}
+
+fn guard_entry(guard: Guard) -> json.Number? {
+  if guard.channels == 0 { return none }
+  json.Number.of(guard.digits) else panic("a guard's digits are a number")
 }
 
 fn channels_in(span: Span) -> Channels { Channels { first: span.low, last: span.high } }

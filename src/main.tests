@@ -906,6 +906,42 @@ test "a guard that's wider than the band flags all of it, however large it is" w
   })
 }
 
+test "the report in JSON, with a guard" with scenarios {
+  expected = `
+    {"date":"2027-01-08","threshold_dbw_m2":-100.0,"guard_channels":4,"channel_count":400,
+    "flagged_count":14,"transmitters":{"kept":2,"inactive":0,"too_far":0,"too_weak":0,
+    "in_doubt":1},"ranges":[{"channels":{"first":162,"last":175},"low_hz":562000000,
+    "high_hz":576000000,"source_count":1,"sources":[{"channels":{"first":166,"last":171},
+    "harmonic":1,"folded":false,"level_dbw_m2":-62.8,"transmitter":{"line":2,"license_id":"L1",
+    "holder":"Valley TV","site_id":"S2","site_name":"Lake Tower","frequency_hz":569000000,
+    "bandwidth_hz":5380000,"distance_m":55598}}]}],"review":[{"transmitter":{"line":4,
+    "license_id":"L2","holder":"Ridge Taxis","site_id":"S4","site_name":"Quarry",
+    "frequency_hz":462550000,"bandwidth_hz":12500},"reasons":["the site has no coordinates"],
+    "flagged":false,"channels":[{"first":62,"last":62}]}]}
+    `
+  with_example(() => {
+    write_file(
+      "f",
+      """
+        license_id,site_id,frequency,bandwidth,power
+        L1,S2,569 MHz,5.38 MHz,20 kW
+        L2,S1,152.48 MHz,12.5 kHz,25 W
+        L2,S4,462.55 MHz,12.5 kHz,5 W
+        """,
+    )
+    expect run_command("{dated} --format json --threshold -100 --guard 4")
+      == CommandResult { stdout: expected.replace("\n", "") + "\n" }
+  })
+}
+
+test "JSON gives a guard as a plain number, however large it is" with scenarios {
+  digits = "9".repeat(each(1, 16, 20, 1000))
+  with_example(() => {
+    expect run_command("{dated} --format json --guard +0{digits}").stdout
+      .starts_with(`{"date":"2027-01-08","guard_channels":` + digits + `,"channel_count":400,`)
+  })
+}
+
 test "a guard of 0 changes nothing" with scenarios {
   with_example(() => {
     expect run_command("{dated} --guard 0") == CommandResult { stdout: example_report }
