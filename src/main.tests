@@ -324,8 +324,11 @@ test "matches the full model, from hertz to terahertz" (seed: Int) with scenario
       write_file("r", sample.receiver_file())
       write_file("f", sample.frequencies_file())
 
-      expect_reports(sample)
-      expect_reports(samples.Sample { ..sample, threshold: sample.draw_threshold(edit rng) })
+      with_threshold = samples.Sample { ..sample, threshold: sample.draw_threshold(edit rng) }
+      for unguarded in [sample, with_threshold] {
+        expect_reports(unguarded)
+        expect_reports(samples.Sample { ..unguarded, guard: sample.draw_guard(edit rng) })
+      }
     }
   })
 }
@@ -333,6 +336,7 @@ test "matches the full model, from hertz to terahertz" (seed: Int) with scenario
 fn expect_reports(sample: samples.Sample) {
   var command = "{dated} --sources {sample.max_sources}"
   if sample.threshold is some(tenths) { command.add(" --threshold {samples.in_tenths(tenths)}") }
+  if sample.guard > 0 { command.add(" --guard {sample.guard}") }
   if sample.rows.is_empty() {
     for format in ["text", "json", "ranges"] {
       expect run_command("{command} --format {format}") == no_rows()

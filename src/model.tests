@@ -150,6 +150,14 @@ fn is_hit(causes: [Cause], channel: Int) -> Bool {
   causes.any(cause => cause.channels.first <= channel <= cause.channels.last)
 }
 
+// This widens no range. It asks of one channel how far it is from each signal.
+fn is_flagged(sample: Sample, causes: [Cause], channel: Int) -> Bool {
+  causes.any(cause => {
+    nearest = channel.clamp(cause.channels.first, cause.channels.last)
+    (channel - nearest).abs() <= sample.guard
+  })
+}
+
 fn range_of(sample: Sample, channels: Run, all_causes: [Cause]) -> Range {
   ends = (middle(sample, channels.first), middle(sample, channels.last))
   low = (min(ends.0, ends.1) - sample.width).floor_div(scaled(sample, 1))
@@ -183,11 +191,10 @@ pub fn findings(sample: Sample) -> Findings {
   doubtful = rows.filter(
     row => fate(sample, row) is :kept | :in_doubt and not reasons(sample, row).is_empty()
   )
-  runs = runs_where(sample, channel => is_hit(causes, channel))
+  marks = List.filled_by(sample.channels, channel => is_flagged(sample, causes, channel))
+  runs = runs_where(sample, channel => marks[channel])
   Findings {
-    flagged_count: List
-      .filled_by(sample.channels, channel => is_hit(causes, channel))
-      .count(mark => mark),
+    flagged_count: marks.count(mark => mark),
     kept: rows.count(row => fate(sample, row) == :kept),
     inactive: rows.count(row => fate(sample, row) == :inactive),
     too_far: rows.count(row => fate(sample, row) == :too_far),

@@ -68,6 +68,9 @@ pub fn text_report(sample: Sample, found: Findings) -> Text {
     report.add("{found.too_far} too far, {found.in_doubt} in doubt.\n")
   }
 
+  if sample.guard == 1 { report.add("Guard: 1 channel on each side.\n") }
+  if sample.guard > 1 { report.add("Guard: {sample.guard} channels on each side.\n") }
+
   for range in found.ranges {
     report.add("\n{run_text(range.channels)} ")
     report.add("({megahertz(range.low)} to {megahertz(range.high)} MHz)\n")
@@ -112,6 +115,7 @@ pub fn json_report(sample: Sample, found: Findings) -> Text {
   report = object([
     ("date", quoted("2027-01-08")),
     ("threshold_dbw_m2", sample.threshold.map(in_tenths) else absent),
+    ("guard_channels", if sample.guard == 0 { absent } else { "{sample.guard}" }),
     ("channel_count", "{sample.channels}"),
     ("flagged_count", "{found.flagged_count}"),
     ("transmitters", counts),

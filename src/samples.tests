@@ -84,6 +84,7 @@ pub data Sample {
   rows: List<Row>,
   losses: List<Int>,       // in tenths of a decibel
   threshold: Int? = none,  // in tenths of a dBW/m2
+  guard: Int = 0,
 }
 
 pub const highest_frequency = 1_000_000_000_000_000
@@ -200,6 +201,12 @@ pub fn Sample.draw_threshold(self, edit rng: Rng) -> Int {
 
   losses = @losses + [0]
   levels[rng.below(levels.size)] - losses[rng.below(losses.size)] + rng.between(-1, 1)
+}
+
+// Most guards are narrow enough to keep some ranges apart, and a few are wider than the band.
+pub fn Sample.draw_guard(self, edit rng: Rng) -> Int {
+  widest = pick(edit rng, [1, 3, 1 + @channels / 8, 2 * @channels, 1 << 62])
+  rng.between(1, widest)
 }
 
 // Chance alone would never put a signal within a hertz of an edge of a channel or of the band.
