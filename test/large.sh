@@ -42,6 +42,22 @@ grep -q "^Transmitters: $quarter kept, $quarter inactive, $quarter too far, $qua
 flag --format json > report.json
 grep -q "\"flagged_count\":$(grep -c . expected)," report.json
 
+# Those channels are at least 4 apart. A guard of 1 joins none of them, and a guard of 2 joins some.
+for guard in 1 2; do
+  awk -v guard="$guard" '
+    NR > 1 && $1 - last > 2 * guard + 1 { print first "-" last + guard; first = $1 - guard }
+    { last = $1 }
+    END { print first "-" last + guard }' first=0 expected > widened
+  flag --guard "$guard" --format ranges > ranges 2> guarded_review
+  tr , '\n' < ranges | cmp widened -
+  cmp review guarded_review
+done
+
+# The widest guard leaves one range, with all three harmonics of each transmitter that's kept.
+flag --guard 100000000000000000000 --format json > report.json
+grep -q '"flagged_count":10000000,' report.json
+grep -q "\"source_count\":$((3 * quarter))," report.json
+
 # With a threshold, half of those are too weak, and the rest lose their second harmonics.
 awk -v rows="$rows" 'BEGIN { for (i = 0; i < rows; i += 8) print i "\n" 3 * i }' |
   sort -nu > expected
