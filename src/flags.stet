@@ -21,14 +21,19 @@ pub spec fn is_spoiled(tuning: Tuning, arrivals: [Arrival], channel: Int) -> Boo
 // Whether this is one of the band's channels, and is spoiled or within the guard of one that is.
 pub spec fn is_given_up(tuning: Tuning, arrivals: [Arrival], channel: Int) -> Bool {
   guard = tuning.guard.channels
-  0 <= channel < tuning.band.channel_count
-    and any spoiled in (channel - guard)..=(channel + guard) {
-      is_spoiled(tuning, arrivals, spoiled)
-    }
+  0 <= channel < tuning.band.channel_count and any spoiled: Int {
+    channel - guard <= spoiled <= channel + guard and is_spoiled(tuning, arrivals, spoiled)
+  }
 }
 
 spec fn is_hit(causes: [Cause], channel: Int) -> Bool {
   any cause in causes { cause.hit.channels.has(channel) }
+}
+
+spec fn is_nearly_hit(causes: [Cause], guard: Int, channel: Int) -> Bool {
+  any cause in causes {
+    cause.hit.channels.low - guard <= channel <= cause.hit.channels.high + guard
+  }
 }
 
 pub spec fn blames(causes: [Cause], source: Int, route: Route, channel: Int) -> Bool {
@@ -39,6 +44,16 @@ pub spec fn blames(causes: [Cause], source: Int, route: Route, channel: Int) -> 
 
 pub spec fn traces(ranges: [FlaggedRange], source: Int, route: Route, channel: Int) -> Bool {
   any range in ranges { blames(range.causes, source, route, channel) }
+}
+
+spec fn is_near(ranges: [FlaggedRange], guard: Int, channel: Int) -> Bool {
+  any range in ranges {
+    range.channels.low - guard <= channel <= range.channels.high + guard
+  }
+}
+
+spec fn has_cause(ranges: [FlaggedRange], cause: Cause) -> Bool {
+  any range in ranges { range.causes.has(cause) }
 }
 
 // The ranges are in order, with at least one clean channel between any two.
@@ -60,9 +75,7 @@ pub spec fn FlaggedRange.is_explained_with(self, guard: Int, channel_count: Int)
   })
     and every channel: Int {
       @channels.has(channel)
-        == (0 <= channel < channel_count and any cause in @causes {
-          cause.hit.channels.low - guard <= channel <= cause.hit.channels.high + guard
-        })
+        == (0 <= channel < channel_count and is_nearly_hit(@causes, guard, channel))
     }
 }
 
@@ -168,15 +181,70 @@ pub fn widen(
   guard: Size,
   channel_count: Int,
 ) -> List<FlaggedRange> {
+  proved require is_compact(ranges)
+  proved require every range in ranges {
+    range.is_explained() and 0 <= range.channels.low and range.channels.high < channel_count
+  }
+
+  // Every channel within the guard of a flagged one is flagged, and no other is.
+  claim every channel: Int {
+    is_flagged(result, channel)
+      == (0 <= channel < channel_count and any flagged: Int {
+        channel - guard <= flagged <= channel + guard and is_flagged(old ranges, flagged)
+      })
+  }
+
+  claim every channel: Int {
+    if is_flagged(old ranges, channel) { is_flagged(result, channel) }
+  }
+
+  // No cause is lost, changed or made up.
+  claim every cause: Cause { has_cause(result, cause) == has_cause(old ranges, cause) }
+  claim every source: Int, route: Route, channel: Int {
+    traces(result, source, route, channel) == traces(old ranges, source, route, channel)
+  }
+
+  claim every range in result { range.is_explained_with(guard, channel_count) }
+  claim is_compact(result)
+  claim if guard == 0 { result == old ranges }
+
   if guard == 0 { return ranges }
 
+  proof near_means_within_guard(ranges, guard)
+
   var widened = List<FlaggedRange>()
-  for range in take ranges {
+  for at, range in take ranges {
+    invariant every channel: Int {
+      is_flagged(widened, channel)
+        == (0 <= channel < channel_count and is_near((old ranges)[..at], guard, channel))
+    }
+
+    invariant every cause: Cause {
+      has_cause(widened, cause) == has_cause((old ranges)[..at], cause)
+    }
+
+    invariant every done in widened { done.is_explained_with(guard, channel_count) }
+    invariant is_compact(widened)
+    invariant if widened.last() is some(last) {
+      at > 0
+        and last.channels.high == min((old ranges)[at - 1].channels.high + guard, channel_count - 1)
+        and last.channels.low <= max((old ranges)[at - 1].channels.low - guard, 0)
+    }
+
     low = max(range.channels.low - guard, 0)
     high = min(range.channels.high + guard, channel_count - 1)
+    proof causes_reach_both_ends(range, guard)
     if edit widened.last() is some(last) and low - 1 <= last.channels.high {
+      spec earlier = last.causes
+      spec later = range.causes
       last.channels.high = high
       last.causes.append(range.causes)
+      prove every channel: Int {
+        is_nearly_hit(last.causes, guard, channel)
+          == (is_nearly_hit(earlier, guard, channel) or is_nearly_hit(later, guard, channel))
+      }
+
+      prove last.is_explained_with(guard, channel_count)
     } else {
       widened.push(FlaggedRange { channels: Span { low, high }, causes: range.causes })
     }

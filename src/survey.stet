@@ -184,11 +184,13 @@ pub fn survey(register: [Transmitter], tuning: Tuning, radius_meters: Int) -> Su
 
   // No transmitter vanishes, and none is counted twice.
   claim register.size
-    == result.sources.size
-      + result.inactive_count
-      + result.too_far_count
-      + result.too_weak_count
-      + result.in_doubt_count()
+      == result.sources.size
+        + result.inactive_count
+        + result.too_far_count
+        + result.too_weak_count
+        + result.in_doubt_count() by {
+    each_has_one_fate(register, tuning, radius_meters)
+  }
 
   claim every range in result.ranges { range.is_in_bounds(tuning, result.sources.size) }
   claim every range in result.ranges {
@@ -207,7 +209,7 @@ pub fn survey(register: [Transmitter], tuning: Tuning, radius_meters: Int) -> Su
   Survey {
     ranges: flags.widen(spoiled, tuning.guard.channels, tuning.band.channel_count),
     sources,
-    reviews: register.filter_map(transmitter => review_of(transmitter, tuning, radius_meters)),
+    reviews: reviews_of(register, tuning, radius_meters),
     inactive_count: register.count(each => judge(each, tuning, radius_meters) is :inactive),
     too_far_count: register.count(each => judge(each, tuning, radius_meters) is :too_far),
     too_weak_count: register.count(each => judge(each, tuning, radius_meters) is :too_weak),
@@ -217,6 +219,13 @@ pub fn survey(register: [Transmitter], tuning: Tuning, radius_meters: Int) -> Su
 fn source_of(transmitter: Transmitter, tuning: Tuning, radius_meters: Int) -> Source? {
   :kept(emission, meters_away) = judge(transmitter, tuning, radius_meters) else return none
   Source { transmitter, emission, meters_away }
+}
+
+fn reviews_of(register: [Transmitter], tuning: Tuning, radius_meters: Int) -> List<Review> {
+  claim result.count(review => not review.is_flagged)
+    == register.count(each => is_in_doubt(each, tuning, radius_meters))
+
+  register.filter_map(transmitter => review_of(transmitter, tuning, radius_meters))
 }
 
 fn review_of(transmitter: Transmitter, tuning: Tuning, radius_meters: Int) -> Review? {
@@ -334,6 +343,15 @@ pub fn Survey.flagged_count(self) -> Int {
 
 pub fn Survey.in_doubt_count(self) -> Int { @reviews.count(review => not review.is_flagged) }
 
+proof fn each_has_one_fate(register: [Transmitter], tuning: Tuning, radius_meters: Int) {
+  claim register.size
+    == register.count(each => is_kept(each, tuning, radius_meters))
+      + register.count(each => judge(each, tuning, radius_meters) is :inactive)
+      + register.count(each => judge(each, tuning, radius_meters) is :too_far)
+      + register.count(each => judge(each, tuning, radius_meters) is :too_weak)
+      + register.count(each => is_in_doubt(each, tuning, radius_meters))
+}
+
 // The five counts in a report add up to the rows in the table of frequencies.
 pub proof fn every_row_is_counted(
   frequencies: Str,
@@ -374,8 +392,18 @@ pub proof fn raising_flags_nothing_new(
   }
 
   higher = Tuning { ..tuning, threshold: raised }
-  prove every arrival: Arrival, route: Route {
-    if higher.spoils(arrival, route, channel) { tuning.spoils(arrival, route, channel) }
+  prove every arrival: Arrival, route: Route, spoiled: Int {
+    if higher.spoils(arrival, route, spoiled) { tuning.spoils(arrival, route, spoiled) }
+  }
+
+  prove if survey(register, tuning, radius_meters) returns before {
+    if survey(register, higher, radius_meters) returns after {
+      every spoiled: Int {
+        if flags.is_spoiled(higher, after.sources.map(source => source.arrival()), spoiled) {
+          flags.is_spoiled(tuning, before.sources.map(source => source.arrival()), spoiled)
+        }
+      }
+    }
   }
 }
 

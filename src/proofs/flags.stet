@@ -27,3 +27,31 @@ pub proof fn widths_add_up(ranges: [FlaggedRange], channel_count: Int) {
   // No channel past the last range is flagged.
   prove range_list(end, channel_count).count(channel => is_flagged(ranges, channel)) == 0
 }
+
+proof fn near_means_within_guard(ranges: [FlaggedRange], guard: Size) {
+  claim every channel: Int {
+    is_near(ranges, guard, channel) == any flagged: Int {
+      channel - guard <= flagged <= channel + guard and is_flagged(ranges, flagged)
+    }
+  } by {
+    // The range's channel that's nearest to this one is within the guard if any is.
+    prove every range in ranges {
+      is_flagged(ranges, max(range.channels.low, min(channel, range.channels.high)))
+    }
+  }
+}
+
+// To widen a range is to widen each of its causes.
+proof fn causes_reach_both_ends(range: FlaggedRange, guard: Size) {
+  require range.is_explained()
+  claim every cause in range.causes {
+    range.channels.has(cause.hit.channels.low) and range.channels.has(cause.hit.channels.high)
+  }
+
+  claim every channel: Int {
+    is_nearly_hit(range.causes, guard, channel)
+      == (range.channels.low - guard <= channel <= range.channels.high + guard)
+  } by {
+    prove range.channels.has(max(range.channels.low, min(channel, range.channels.high)))
+  }
+}
