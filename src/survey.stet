@@ -2,6 +2,7 @@
 import ./delimited { Table }
 import ./fact { Doubt }
 import ./flags { Cause, FlaggedRange }
+import ./guard { Guard }
 import ./level { Decibels }
 import ./licenses { Licenses }
 import ./prediction { Arrival, Emission, Route, Tuning }
@@ -426,5 +427,36 @@ pub proof fn only_weak_signals_are_dropped(
         and (level < threshold
           or (route.harmonic > 1
             and any loss in tuning.harmonic_losses { level.units - loss.units < threshold.units })))
+  }
+}
+
+// A guard adds just the channels that are near those flagged without it, and changes no other
+// finding.
+pub proof fn a_guard_only_adds_neighbors(
+  register: [Transmitter],
+  tuning: Tuning,
+  radius_meters: Int,
+  guard: Guard,
+  channel: Int,
+) {
+  require tuning.guard.channels == 0
+  claim if survey(register, tuning, radius_meters) returns before {
+    if survey(register, Tuning { ..tuning, guard }, radius_meters) returns after {
+      flags.is_flagged(after.ranges, channel)
+        == (0 <= channel < tuning.band.channel_count and any flagged: Int {
+          flags.is_flagged(before.ranges, flagged) and (flagged - channel).abs() <= guard.channels
+        })
+    }
+  }
+
+  claim if survey(register, tuning, radius_meters) returns before {
+    if survey(register, Tuning { ..tuning, guard }, radius_meters) returns after {
+      (if flags.is_flagged(before.ranges, channel) { flags.is_flagged(after.ranges, channel) })
+        and after.sources.size == before.sources.size
+        and after.inactive_count == before.inactive_count
+        and after.too_far_count == before.too_far_count
+        and after.too_weak_count == before.too_weak_count
+        and after.in_doubt_count() == before.in_doubt_count()
+    }
   }
 }
