@@ -15,8 +15,9 @@ pub proof fn widths_add_up(ranges: [FlaggedRange], channel_count: Int) {
   low = last.channels.low
   end = last.channels.high + 1
 
-  widths_add_up(earlier, low)
+  // The channels are counted in three parts: before the last range, in it and past it.
   range_list_join(0, end, channel_count)
+  widths_add_up(earlier, low)
   count_same(
     range_list(0, low),
     channel => is_flagged(ranges, channel),
@@ -51,7 +52,5 @@ proof fn causes_reach_both_ends(range: FlaggedRange, guard: Size) {
   claim every channel: Int {
     is_nearly_hit(range.causes, guard, channel)
       == (range.channels.low - guard <= channel <= range.channels.high + guard)
-  } by {
-    prove range.channels.has(max(range.channels.low, min(channel, range.channels.high)))
   }
 }
