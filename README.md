@@ -20,6 +20,7 @@ number is that of the transmitter's row in the table of frequencies.
 | `--date YYYY-MM-DD` | The day of the observation. It's today in UTC by default. |
 | `--sources N` | How many sources to name for each range, likeliest first. It's 5 by default. |
 | `--threshold LEVEL` | The weakest level worth flagging, in dBW/m2, with at most one decimal place. Without it, power is ignored. |
+| `--guard N` | How many more channels to ignore on each side of a range. It's a whole number, and 0 by default. |
 | `--format json` | The same report as JSON, with frequencies in hertz. |
 | `--format ranges` | Just `19,57,166-171,393-399`. The list for review goes to standard error. |
 
@@ -53,6 +54,23 @@ unknown.
   to it, or lower the threshold by 2.2.
 - No terrain is in the way.
 - Each signal is judged alone, so weak ones aren't added up, even if they share a channel.
+
+## Guard channels
+A signal leaks into the channels beside it. With `--guard 2`, each range grows by 2 channels at both
+ends, and stops at channel 0 and at the last channel:
+
+    Guard: 2 channels on each side.
+    ...
+    55-59 (455 to 460 MHz)
+      57 harmonic 3: line 3, 152.48 MHz, license L2 (Ridge Taxis), site S1 (Pine Ridge), 20.0 km
+
+Guard channels count as flagged, so they're in the ranges of all three formats, in a range's
+frequencies and in the count of channels to ignore. A source and an entry for review still give just
+the channels that the signal overlaps. What isn't flagged gets no guard, such as a transmitter in doubt
+or a harmonic below the threshold. If the guard is above 0, JSON gains `guard_channels`.
+
+**Widened ranges that overlap or adjoin become one range.** It has the sources of them all, ranked
+together, and `--sources` limits that one list.
 
 ## The register
 Three UTF-8 tables, each with a header row, divided by commas, semicolons, tabs or bars. Columns may
@@ -124,17 +142,21 @@ Proved about the register, if its tables are accepted:
   other than 0, 0.
 - If power isn't asked for, no transmitter has a level or a doubt about its power.
 
-Proved about the findings, for any receiver, any threshold and any transmitters at any levels:
-- A channel is flagged if, and only if, it overlaps the signal or a harmonic of an active transmitter
+Proved about the findings, for any receiver, threshold and guard, and any transmitters at any levels:
+- A channel is spoiled if it overlaps the signal or a harmonic of an active transmitter
   within the radius, directly or after folding, as far as the passband lets that through, and that
   signal or harmonic isn't known to be below the threshold. Here a signal's edges are rounded outward
   to whole hertz, touching counts as overlapping, and a signal with no usable bandwidth is just its
-  carrier. The count of flagged channels is right.
+  carrier. A channel is flagged if, and only if, it's spoiled or within the guard of one that is. The
+  count of flagged channels is right.
+- A guard of N flags every channel that's flagged without one, every channel within N of those, and no
+  other. It changes none of the five counts of transmitters.
 - Raising the threshold never flags a new channel, and nor does setting one. Without one, levels and
   losses drop nothing, and don't affect the ranking.
 - Each range is traced to just the transmitters that spoil it, by the right harmonic and route. A
-  source has its transmitter's distance, and its level less the harmonic's loss. Sources are ranked
-  with unknown levels first, then by level, harmonic, folding and distance.
+  source has just the channels that it spoils, its transmitter's distance, and its level less the
+  harmonic's loss. Sources are ranked with unknown levels first, then by level, harmonic, folding and
+  distance.
 - The ranges are in order, and no two overlap or adjoin.
 - A range's frequencies cover all of its channels that's in the band, with less than a hertz to spare
   at each end.
@@ -151,6 +173,7 @@ Only tested:
 - The distance between two places, which is compared with a second formula.
 - Reading a power, and working out a transmitter's own level from it. Both use floats, and are compared
   with second formulas.
+- Which values of `--guard` are refused, and the number that a report gives for it.
 - The receiver's other settings, and that each step is handed the right file, day and settings.
 - Line numbers, the names of holders and sites, the wording of doubts, whether a doubt is a blank or
   damage, and the exit code.
@@ -158,11 +181,12 @@ Only tested:
 
 The whole command is also compared with an independent model, on random receivers whose bands are
 10 Hz to 100 THz wide. Those have up to 200 channels and 4 harmonics, and registers of up to 11 rows in
-mixed units. All three formats, standard error and the exit code have to match byte for byte, with a
-threshold and without. A script checks the ranges and counts for 300,000 transmitters and 10 million
-channels, both ways too.
+mixed units. All three formats, standard error and the exit code have to match byte for byte, with and
+without a threshold, and with and without a guard. A script checks the ranges and counts for 300,000
+transmitters and 10 million channels, plain, with a threshold and with guards.
 
 Everything is held in memory. Two million transmitters took about 5 seconds and 1 to 2 GB, with 3
 harmonics. Memory also grows with the harmonics that get through: 20 million of them took 2.4 GB.
 Each transmitter has its own copy of its holder's and its site's names. A threshold that drops nothing
-added up to 45% to the time, and 20% to the memory.
+added up to 45% to the time, and 20% to the memory. Guards from 1 to 10^20 added no time or
+memory that could be measured.

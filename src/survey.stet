@@ -430,8 +430,8 @@ pub proof fn only_weak_signals_are_dropped(
   }
 }
 
-// A guard adds just the channels that are near those flagged without it, and changes no other
-// finding.
+// A guard adds just the channels that are near those flagged without it, and changes no count of
+// transmitters.
 pub proof fn a_guard_only_adds_neighbors(
   register: [Transmitter],
   tuning: Tuning,
