@@ -124,46 +124,54 @@ A JSON file, such as [example/receiver.json](example/receiver.json).
 is dropped as too far for a radius of 100 km. Add 0.6% to the radius to be sure of every site inside it.
 
 ## What's proved, and what's tested
-The proofs begin at a table whose separator has been chosen and whose quotes and line endings have
-been repaired, and they end at the findings that a report is printed from. They cover the calls that
-return, and don't rule out a crash.
+The proofs cover the steps from a table's rows to the findings that a report is printed from. They
+take each distance and each transmitter's own level as given, since working those out is only tested.
+So are printing, and the repair of quotes and line endings that comes before the rows are read. The
+proofs don't rule out a crash, or a file being refused when it shouldn't be.
 
-Proved about the register, if its tables are accepted:
+Proved about the register:
 - Each row of frequencies that isn't blank becomes exactly one transmitter, with that row's signal
-  and the license and site that it names. The counts of kept, inactive, too far, too weak and in doubt
-  are each right, given the levels, and add up to those rows. There's at least one such row.
+  and the license and site that it names. There's at least one such row.
+- The counts of kept, inactive, too far, too weak and in doubt are each right, and add up to those rows.
 - A frequency is never rounded or guessed. It's accepted if, and only if, it's a plain decimal with a
-  known unit that comes to a whole number of hertz, up to 1000 THz, and then it's exactly that number.
-  A unit that's given twice has to be the same. The receiver's frequencies are read exactly too, and a
-  frequency is written in megahertz exactly.
+  known unit that comes to a whole number of hertz, from 1 Hz to 1000 THz. A unit that's given twice
+  has to be the same. The same goes for a bandwidth, which may be 0 but not over twice its frequency.
+- The receiver's frequencies are read exactly too, and a frequency is written in megahertz exactly.
 - A license is active if one of its rows shows that, and inactive only if all of them do, by the
   statuses and terms in NOTES.md. Otherwise it's in doubt.
 - A site's location is known if, and only if, it's listed and all its rows give the same valid place,
   other than 0, 0.
-- If power isn't asked for, no transmitter has a level or a doubt about its power.
+- Without a threshold, no transmitter has a level or a doubt about its power.
 
-Proved about the findings, for any receiver, threshold and guard, and any transmitters at any levels:
-- A channel is spoiled if it overlaps the signal or a harmonic of an active transmitter
-  within the radius, directly or after folding, as far as the passband lets that through, and that
-  signal or harmonic isn't known to be below the threshold. Here a signal's edges are rounded outward
-  to whole hertz, touching counts as overlapping, and a signal with no usable bandwidth is just its
-  carrier. A channel is flagged if, and only if, it's spoiled or within the guard of one that is. The
-  count of flagged channels is right.
+Three words have an exact meaning in the next list:
+- A transmitter is *kept* if it's known to be active and within the radius, its frequency is known,
+  and it isn't known to be too weak. **One in doubt isn't kept, so it flags nothing,** even if it's on
+  the air. It's listed for review.
+- Its *signals* are its own and its harmonics, up to the receiver's `harmonics`, with their edges
+  rounded outward to whole hertz. With no usable bandwidth, each is just a single frequency.
+- A signal *spoils* the channels that it overlaps or touches, directly or after folding, unless it's
+  known to be below the threshold. Only the part that gets through the passband counts.
+
+Proved about the findings, for any receiver, threshold and guard:
+- A channel is flagged if, and only if, a kept transmitter spoils it or a channel within the guard of
+  it. The count of flagged channels is right.
 - A guard of N flags every channel that's flagged without one, every channel within N of those, and no
   other. It changes none of the five counts of transmitters.
 - Raising the threshold never flags a new channel, and nor does setting one. Without one, levels and
   losses drop nothing, and don't affect the ranking.
-- Each range is traced to just the transmitters that spoil it, by the right harmonic and route. A
-  source has just the channels that it spoils, its transmitter's distance, and its level less the
-  harmonic's loss. Sources are ranked with unknown levels first, then by level, harmonic, folding and
-  distance.
 - The ranges are in order, and no two overlap or adjoin.
-- A range's frequencies cover all of its channels that's in the band, with less than a hertz to spare
-  at each end.
-- A transmitter is listed for review, once, if and only if its location, license, frequency or
-  bandwidth isn't known or its power is in doubt, and it isn't known to be inactive, too far or too
-  weak. One with no known location is never too weak. Its entry has all its doubts and just the
-  channels that it would spoil, and is marked as flagged just when it's been kept.
+- A range's frequencies cover its channels, as far as those are in the band, with less than a hertz to
+  spare at each end.
+- Each range is traced to just the kept transmitters that spoil it, though a report names only as many
+  sources as `--sources` allows. Each source has the right harmonic, route, channels and distance. Its
+  level is its transmitter's, less the harmonic's loss.
+- Sources of unknown level come first, and then the strongest. Ties go to the lowest harmonic, then to
+  direct before folded, and then to the nearest.
+- A transmitter is listed for review if, and only if, its location, license, frequency or bandwidth
+  isn't known or its power is damaged, unless it's known to be inactive, too far or too weak. One with
+  no known location is never too weak.
+- It's listed once, with all its doubts and just the channels that it would spoil. The entry is marked
+  as flagged if, and only if, the transmitter is kept.
 
 Only tested:
 - Choosing the separator, repairing quotes and line endings, noticing rows that stray quotes hide, and
