@@ -57,3 +57,68 @@ README.md or NOTES.md gives the rule behind each, apart from 3.
 
 Harmless, but it may surprise: if every line ends in CR CR LF, as Python can write on Windows, each
 ending counts as two. So the first two rows are reported as lines 3 and 5.
+
+## 2027-01-09, at 2e7ef90
+**One bug was found,** in a table that has two faults at once. The files are those in example/, with
+`--date 2027-01-08`, unless it says otherwise.
+
+### Bug: ditto marks hide a row if one of their rows leaves off a blank last cell
+Each row of this table of frequencies is on one line. The note is a ditto mark in the last two, and
+line 3 has no comma for its blank `checked`:
+
+    license_id,site_id,frequency,bandwidth,note,checked
+    L1,S1,450.5 MHz,1 kHz,main,yes
+    L1,S1,500.5 MHz,1 kHz,"
+    L1,S1,600.5 MHz,1 kHz,",yes
+
+**The right answer** is exit code 2, naming line 3, as either fault gives alone. README.md says that
+"stray quotes that would hide a row stop the run, provided that each row is on one line", and rule 4
+in NOTES.md says that every row is counted or the run stops.
+
+**The program** flags 50 and 100, counts "2 kept" and exits with 0. The transmitter at 600.5 MHz
+isn't mentioned, and channel 200 isn't flagged. Any number of short rows between the quotes go the
+same way. A renewal is lost from this table of licenses too, so `L1,S1,500.5 MHz,1 kHz` is counted as
+inactive, and the report is an all-clear:
+
+    license_id,status,expires,holder,note
+    L1,expired,2020-01-01,"
+    L1,active,2030-01-01,",renewed
+
+Both tables are also valid CSV with a cell of two lines, and NOTES.md's finer rule on such cells lets
+them through. So that rule and README.md's promise disagree. Gap 4 above is akin, but it needs a real
+cell of several lines, which README.md warns of.
+
+### What else was tried
+- 30,000 tables with stray quotes, in every separator. About 4,000 had short rows, and 66 of those
+  lost a row as above. No table of whole rows did.
+- 20,000 well-formed registers with odd names and headings, and a different separator and line ending
+  for each table. No name or line number was wrong. 22 were refused, all with cells of several lines:
+  17 by the rule in gap 12, and 5 with a heading of several lines that held other separators.
+- 1,500 registers through the builds from before `--threshold` and before `--guard`. Without the new
+  option, or with a guard of 0, the output and exit code were the same. The given cases ran too.
+- Repeated options; repeated, null and oddly written settings; placeholders for dates and powers;
+  odd statuses and coordinates; titles and end marks in tables; one file as all three tables; a
+  folder, a pipe used twice, a file name that isn't UTF-8, and a time zone a day ahead of UTC.
+- 200,000 rows of each of 15 notes, most with quotes or CRs (0.5 seconds at most), 20,000
+  transmitters with 1000 harmonics and no passband (6 seconds), and a table of 4.4 GB (16 seconds).
+
+### For the owner to decide
+Each of these was seen. The first three give exit code 0, and no warning.
+
+9. **Given `--frequencies` twice, the program reads only the last.** With 500.5 MHz in one file and
+   600.5 MHz in the other, it flags just 200. Someone whose register comes in parts loses all but one,
+   and no page says so. Should a repeated option be refused?
+10. **A license that's marked active is dropped once its date has passed.** `L1,active,2027-01-07`
+    is counted as inactive and isn't reviewed, though its renewal may be pending. So it is if `expires`
+    is a placeholder, such as 0001-01-01, 1900-01-01 or 1970-01-01. NOTES.md gives the rule. Should a
+    status that disagrees with its term be reviewed?
+11. **A 0 that means "not known" is sometimes taken at its word.** With `--threshold -120`,
+    `L1,S1,500.5 MHz,1 kHz` is flagged if its power is 0 and its `power_unit` is W, but not if that's
+    dBm. A receiver left at latitude 0 and longitude 0 gives an all-clear, though a site there is
+    reviewed. Should either raise a warning?
+12. **An ordinary address can stop the run.** Under `license_id,status,holder`, this valid row gives
+    exit code 2, by NOTES.md's rule on cells of several lines, and no option lets it through. A
+    stricter rule for the bug above would refuse more such rows. Should there be such an option?
+
+        L1,active,"Valley TV
+        12 Main St, Penticton, BC"
