@@ -961,3 +961,32 @@ test "a bad guard is refused" with scenarios {
       == refusal("--guard must be a whole number, 0 or more (see --help)")
   })
 }
+
+test "a table that's given in two parts is refused" with scenarios {
+  with_one_transmitter(() => {
+    write_file("g", "license_id,site_id,frequency,bandwidth\nL1,S1,600.5 MHz,1 kHz\n")
+    expect run_command("{dated} --frequencies g")
+      == refusal("--frequencies was given twice (see --help)")
+  })
+}
+
+test "so is any option that's given twice, even with the same value" with scenarios {
+  joint = each(" ", "=")
+  settings = "--format text --sources 5 --threshold -150 --guard 0"
+  words = "{dated} {settings}".words().map(word => "{word}")
+  with_example(() => {
+    expect run_command(words.join(" ")).exit_code == 0
+    for at in 0..words.size by 2 {
+      again = words[at..at + 2].join(joint)
+      expect run_command("{words.join(" ")} {again}")
+        == refusal("{words[at]} was given twice (see --help)")
+    }
+  })
+}
+
+test "a file that follows no option is refused" with scenarios {
+  with_example(() => {
+    expect run_command(each("{inputs} l", "{inputs} -- l"))
+      == refusal("it doesn't take any operands (see --help)")
+  })
+}
