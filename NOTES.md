@@ -23,6 +23,7 @@ channels are flagged either way.
 8. Without a threshold, the columns of power and the harmonics' losses change nothing in a report.
 9. A guard of 0 changes nothing in a report. No guard changes the counts of transmitters, the list for
    review, the exit code or the channels that are given for a source.
+10. No file that the command line names is silently ignored.
 
 ## Other rules
 Licenses

@@ -24,6 +24,8 @@ number is that of the transmitter's row in the table of frequencies.
 | `--format json` | The same report as JSON, with frequencies in hertz. |
 | `--format ranges` | Just `19,57,166-171,393-399`. The list for review goes to standard error. |
 
+An option that's given twice is refused, so each table has to be in one file.
+
 The exit code is 0 for a whole report, and 1 for a whole report in which some transmitter is up for
 review because its entries can't be read or joined. It's 2 if a file or an option can't be used,
 and 3 if the report couldn't be written, which includes a list for review on standard error. It's

@@ -90,6 +90,6 @@ fn complain(exit_code: u8, message: Str) -> u8 {
 }
 
 fn main() -> u8 {
-  options = cli.read<Options>("flagger") catch e { return cli.report(e) }
+  options = cli.read<Options>("flagger", reject_repeats: true) catch e { return cli.report(e) }
   run(options) catch e { complain(exit_bad_input, e.message) }
 }
