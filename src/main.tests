@@ -990,3 +990,62 @@ test "a file that follows no option is refused" with scenarios {
       == refusal("it doesn't take any operands (see --help)")
   })
 }
+
+// S3 is too far.
+fn with_three_sites(scene: fn()) {
+  with_one_transmitter(() => {
+    write_file(
+      "s",
+      """
+        site_id,name,latitude,longitude
+        S1,Pine Ridge,49.5,-119.62
+        S2,Lake Tower,49.82,-119.62
+        S3,Coast Mast,49.3,-123.1
+        """,
+    )
+    scene()
+  })
+}
+
+test "a license that's in force after its term has ended is reviewed" with scenarios {
+  with_three_sites(() => {
+    write_file(
+      "l",
+      """
+        license_id,holder,status,starts,expires
+        L1,Valley TV,active,,2027-01-07
+        L2,Lake Mobile,active,,2027-01-08
+        L3,Old Paging,expired,,2027-01-07
+        L4,New Radio,active,2027-01-09,2030-01-01
+        L5,Ridge Taxis,active,2015-01-01,2019-12-31
+        L5,Ridge Taxis,active,2020-01-01,2029-12-31
+        """,
+    )
+    write_frequencies([
+      "L1,S1,500.5 MHz,1 kHz",
+      "L2,S1,510.5 MHz,1 kHz",
+      "L3,S1,520.5 MHz,1 kHz",
+      "L4,S1,530.5 MHz,1 kHz",
+      "L5,S1,540.5 MHz,1 kHz",
+      "L1,S3,550.5 MHz,1 kHz",
+    ])
+    expect run_command(dated) == CommandResult {
+      stdout: """
+        Ignore 2 of 400 channels on 2027-01-08, in 2 ranges.
+        Transmitters: 2 kept, 2 inactive, 1 too far, 1 in doubt.
+
+        110 (510 to 511 MHz)
+          110 direct: line 3, 510.5 MHz, license L2 (Lake Mobile), site S1 (Pine Ridge), 20.0 km
+
+        140 (540 to 541 MHz)
+          140 direct: line 6, 540.5 MHz, license L5 (Ridge Taxis), site S1 (Pine Ridge), 20.0 km
+
+        For review:
+          line 2, 500.5 MHz, license L1 (Valley TV), site S1 (Pine Ridge)
+            the license's status is in force, but its term has ended
+            not flagged, but would spoil 100
+
+        """,
+    }
+  })
+}
