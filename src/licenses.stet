@@ -21,6 +21,10 @@ spec fn has_status(record: Record, words: [[u8]]) -> Bool {
   words.has(record.cell("status").lower_ascii())
 }
 
+spec fn is_in_force(record: Record) -> Bool {
+  has_status(record, ["active", "a", "current", "granted", "issued"])
+}
+
 // Each date is blank or can be read, and they're in order.
 spec fn has_sound_term(record: Record) -> Bool {
   starts = time.parsed_date(record.cell("starts"))
@@ -38,7 +42,7 @@ spec fn is_out_of_term(record: Record, day: Date) -> Bool {
 spec fn shows_active(record: Record, day: Date) -> Bool {
   has_sound_term(record)
     and not is_out_of_term(record, day)
-    and (has_status(record, ["active", "a", "current", "granted", "issued"])
+    and (is_in_force(record)
       or (has_status(record, ["expired", "e"]) and record.cell("expires") != ""))
 }
 
@@ -78,6 +82,20 @@ pub fn parse(text: Str, day: Date) -> Licenses {
         is_told_by(records, day, id, result.find(id).is_active)
       } else {
         result.find(id).is_active is :unknown(_)
+      }
+    }
+  }
+
+  // Whatever its other cells and rows say, a license that's in force may be on the air, unless it's
+  // yet to start. So its transmitters are never dropped as inactive.
+  claim if succeeds {
+    every id: Text {
+      if result.find(id).is_active is :known(false) {
+        every record in records {
+          if record.cell("license_id") == id and is_in_force(record) {
+            time.parsed_date(record.cell("starts")) is some(first) and day < first
+          }
+        }
       }
     }
   }
