@@ -24,14 +24,17 @@ channels are flagged either way.
 9. A guard of 0 changes nothing in a report. No guard changes the counts of transmitters, the list for
    review, the exit code or the channels that are given for a source.
 10. No file that the command line names is silently ignored.
+11. A license whose status is in force is never inactive just because its term has ended.
 
 ## Other rules
 Licenses
 - These statuses are in force, in any case: active, A, current, granted, issued. These aren't:
   canceled, cancelled, C, terminated, T, inactive, revoked, surrendered, suspended.
-- A license is inactive outside its term, which includes its first and last days. One whose status
-  is expired or E is active during its term if it has an expiry date, so that an old observation can
-  be flagged. With no expiry date, it's inactive on every date, as a canceled one always is.
+- A license is inactive before its term, which includes its first and last days. After its term,
+  it's in doubt if its status is in force, and otherwise inactive.
+- A license whose status is expired or E is active during its term if it has an expiry date, so that
+  an old observation can be flagged. With no expiry date, it's inactive on every date, as a canceled
+  one always is.
 - An unreadable date, or a term that ends before it starts, puts a license in doubt, unless its
   status isn't in force. A status that's not listed here does too, unless the day is outside the term.
 - A heading that's near `expires` or `starts` is ignored if the proper column is there. Otherwise it
@@ -83,8 +86,9 @@ The guard
 The report
 - A transmitter in doubt, such as one with no known location, is reviewed and not flagged, even if it
   would spoil no channel. Its entry gives the channels that it would spoil.
-- A blank cell, a site at 0, 0 or a frequency of 0 leaves the exit code at 0. Any other reason for
-  review makes it 1, even beside a blank cell. So does a site whose rows differ, even if one is blank.
+- A blank cell, a site at 0, 0, a frequency of 0 or a license that's in force after its term leaves
+  the exit code at 0. Any other reason for review makes it 1, even beside one of those. So does a site
+  whose rows differ, even if one is blank.
 - Sources are ordered by lowest harmonic, then direct before folded, then nearest. With a threshold,
   those of unknown level come first and then the strongest, and that order only settles ties.
   A transmitter that reaches a range in two ways is named, and counted, twice. So it takes two of the

@@ -99,6 +99,10 @@ column. Units ignore case, except that mW and MW must be written just so. Only d
 A blank or zero watts is unknown. Anything else that can't be read, or is outside -100 to 100 dBW, is
 unknown and damaged: its transmitter is reviewed, with exit code 1, unless it's inactive or too far.
 
+**A license whose status is in force after its `expires` is in doubt,** since its renewal may be
+pending. Unless another row shows it active, its transmitters aren't flagged. They're listed for review
+unless they're too far or too weak, and that leaves the exit code at 0.
+
 **A canceled license is inactive on every date,** since the register doesn't say when it was
 canceled. So its transmitters aren't flagged even for an old observation, when they may have been on
 the air.
@@ -141,6 +145,8 @@ Proved about the register:
 - The receiver's frequencies are read exactly too, and a frequency is written in megahertz exactly.
 - A license is active if one of its rows shows that, and inactive only if all of them do, by the
   statuses and terms in NOTES.md. Otherwise it's in doubt.
+- A license is never inactive if it has a row whose status is in force, unless that row's term has yet
+  to start.
 - A site's location is known if, and only if, it's listed and all its rows give the same valid place,
   other than 0, 0.
 - Without a threshold, no transmitter has a level or a doubt about its power.

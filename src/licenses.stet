@@ -34,14 +34,18 @@ spec fn has_sound_term(record: Record) -> Bool {
     and not (starts is some(first) and expires is some(last) and last < first)
 }
 
-spec fn is_out_of_term(record: Record, day: Date) -> Bool {
-  (time.parsed_date(record.cell("starts")) is some(first) and day < first)
-    or (time.parsed_date(record.cell("expires")) is some(last) and last < day)
+spec fn is_before_term(record: Record, day: Date) -> Bool {
+  time.parsed_date(record.cell("starts")) is some(first) and day < first
+}
+
+spec fn is_after_term(record: Record, day: Date) -> Bool {
+  time.parsed_date(record.cell("expires")) is some(last) and last < day
 }
 
 spec fn shows_active(record: Record, day: Date) -> Bool {
   has_sound_term(record)
-    and not is_out_of_term(record, day)
+    and not is_before_term(record, day)
+    and not is_after_term(record, day)
     and (is_in_force(record)
       or (has_status(record, ["expired", "e"]) and record.cell("expires") != ""))
 }
@@ -49,7 +53,8 @@ spec fn shows_active(record: Record, day: Date) -> Bool {
 spec fn shows_inactive(record: Record, day: Date) -> Bool {
   has_status(record, ["canceled", "cancelled", "c", "terminated", "t"])
     or has_status(record, ["inactive", "revoked", "surrendered", "suspended"])
-    or (has_sound_term(record) and is_out_of_term(record, day))
+    or (has_sound_term(record) and is_before_term(record, day))
+    or (has_sound_term(record) and is_after_term(record, day) and not is_in_force(record))
     or (has_sound_term(record)
       and has_status(record, ["expired", "e"])
       and record.cell("expires") == "")
@@ -156,6 +161,11 @@ fn is_active(row: Row, day: Date) -> Bool {
   expires = date_in(row, "expires")
   if starts is some(first) and expires is some(last) and last < first {
     fail Doubt.damage("the license expires before it starts")
+  }
+
+  // Its renewal may be pending, and then it's still on the air.
+  if status == :granted and expires is some(last) and last < day {
+    fail Doubt.gap("the license's status is in force, but its term has ended")
   }
 
   if not is_in_term(day, starts, expires) { return false }

@@ -17,7 +17,36 @@ test "a term includes its first and last days" {
   expect activity(["active,2027-01-08,2027-01-08"]) == :known(true)
   expect activity(["active,,9999-12-31"]) == :known(true)
   expect activity(["active,2027-01-09,"]) == :known(false)
-  expect activity(["active,,2027-01-07"]) == :known(false)
+  expect activity(["expired,,2027-01-07"]) == :known(false)
+}
+
+fn term_has_ended() -> Fact<Bool> {
+  :unknown(:gap("the license's status is in force, but its term has ended"))
+}
+
+test "a status that's in force after its term puts the license in doubt" {
+  status = each("active", "A", "Current", "granted", "ISSUED")
+  term = each(",2027-01-07", "2027-01-07,2027-01-07", ",0001-01-01")
+  expect activity(["{status},{term}"]) == term_has_ended()
+}
+
+test "no other status does, and a term that can't be read is still damage" {
+  expect activity(["{each("E", "canceled", "suspended", "dormant", "")},,2027-01-07"])
+    == :known(false)
+  expect activity([each("active,soon,2027-01-07", "active,2027-01-09,2027-01-07")])
+    is :unknown(:damage(_))
+}
+
+test "that doubt gives way to an active or a damaged row, but not to an inactive one" {
+  (other, expected) = each(
+    ("active,2027-01-08,", activity(["active,,"])),
+    ("dormant,,", activity(["dormant,,"])),
+    ("canceled,,", term_has_ended()),
+    ("active,2027-01-09,", term_has_ended()),
+  )
+
+  expect activity(["active,,2027-01-07", other]) == expected
+  expect activity([other, "active,,2027-01-07"]) == expected
 }
 
 test "an expired license was active during its term, but a canceled one isn't" {

@@ -82,7 +82,8 @@ test "the report in JSON" with scenarios {
 test "the date decides which licenses are active, and is today unless it's given" with scenarios {
   with_example(() => {
     expect run_command("{inputs} --date 2019-12-31").stdout.contains("Old Paging")
-    expect not run_command("{inputs} --date 2030-07-01").stdout.contains("Valley TV")
+    expect not run_command("{inputs} --date 2020-01-01").stdout.contains("Old Paging")
+    expect run_command("{inputs} --date 2030-07-01 --format ranges").stdout == "19,57,170\n"
     expect run_command(inputs) == run_command("{inputs} --date {time.date(Clock.now())}")
   })
 }

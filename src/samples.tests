@@ -36,6 +36,7 @@ pub table License | id: Str | holder: Str | is_active: Bool? | reason: Str {
   last_day        | "L3"    | ""          | true             | ""
   lapsed          | "L4"    | "Paging"    | false            | ""
   canceled        | "L5"    | "Mobile"    | false            | ""
+  overdue         | "L8"    | "Marina"    | none             | "the license's status is in force, but its term has ended"
   no_status       | "L6"    | "Farm"      | none             | "the license has no status"
   unlisted        | "L7"    | ""          | none             | "the license isn't in the table of licenses"
   not_given       | ""      | ""          | none             | "no license is given"
@@ -47,7 +48,8 @@ pub const licenses_file = """
   active|L1|||Valley TV
   A|L2|2027-01-08||Taxis
   E|L3||2027-01-08|
-  active|L4||2027-01-07|Paging
+  expired|L4||2027-01-07|Paging
+  active|L8||2027-01-07|Marina
   canceled|L5|||Mobile
   |L6|||Farm
   """
