@@ -1050,3 +1050,32 @@ test "a license that's in force after its term has ended is reviewed" with scena
     }
   })
 }
+
+fn line_break_in(name: Str, line: Int) -> CommandResult {
+  refusal(
+    "{name}: line {line}: a quoted cell holds a line break. If no quote is a stray one, "
+      + "name this table in --multiline"
+  )
+}
+
+test "ditto marks can't hide a row beside a short one" with scenarios {
+  with_one_transmitter(() => {
+    write_file(
+      "f",
+      "license_id,site_id,frequency,bandwidth,note,checked\nL1,S1,450.5 MHz,1 kHz,main,yes\n"
+        + "L1,S1,500.5 MHz,1 kHz,\"\nL1,S1,600.5 MHz,1 kHz,\",yes\n",
+    )
+    expect run_command(dated) == line_break_in("f", 3)
+  })
+}
+
+test "nor a license's renewal" with scenarios {
+  with_one_transmitter(() => {
+    write_file(
+      "l",
+      "license_id,status,expires,holder,note\n"
+        + "L1,expired,2020-01-01,\"\nL1,active,2030-01-01,\",renewed\n",
+    )
+    expect run_command(dated) == line_break_in("l", 2)
+  })
+}
