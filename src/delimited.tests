@@ -224,6 +224,33 @@ test "whatever its quotes, a table is refused or gives every line" (seed: Int) {
   }
 }
 
+// This assumes nothing about a line, which may have any cells, and too few or too many of them.
+test "whatever is on its lines, a table is refused or gives each that isn't blank" (seed: Int) {
+  var rng = random.new(seed)
+  for _ in 0..300 {
+    width = rng.between(2, 4)
+    var lines: List<Text> = ["site_id" + ",x".repeat(width - 1)], expected = List<Text>()
+    for line in 2..=rng.between(2, 5) {
+      var cells = List.filled_by(rng.between(0, width), _ => {
+        "{["", "", " ", "\"", "\"", " \"", "\"\""][rng.below(7)]}"
+      })
+
+      // Quotes alone may be a blank row or not, so only an empty line is left without a word.
+      if not cells.is_empty() {
+        cells.insert(rng.between(0, cells.size), ["S", "\"S", "S\"", "\"S\"", "S\rS"][rng.below(5)])
+        expected.push("{line}")
+      }
+
+      lines.push(cells.join(","))
+    }
+
+    text =
+      lines.join(["\n", "\r\n"][rng.below(2)]).replace(",", [",", ";", "\t", "|"][rng.below(4)])
+    found = rows(text) catch _ { continue }
+    expect (text, found.map(row => "{row.cut(':').0}")) == (text, expected)
+  }
+}
+
 table Ending | written: Str {
   lf         | "\n"
   crlf       | "\r\n"
