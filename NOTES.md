@@ -14,9 +14,10 @@ channels are flagged either way.
 2. No clean channel is thrown away. Every flagged channel overlaps a predicted signal that isn't known
    to be below the threshold, or is within the guard of one that does.
 3. Every flagged range names the transmitters that spoil it, and no others.
-4. No transmitter vanishes. Every row of frequencies is counted, or the run stops and says why. A
-   transmitter is left out only if it's known to be inactive, too far away or too weak. One with no
-   known location is listed for review.
+4. No transmitter vanishes. Every row of frequencies is counted, or the run stops and says why. Without
+   `--multiline`, so is every line, apart from the header and blank rows. A transmitter is left out
+   only if it's known to be inactive, too far away or too weak. One with no known location is listed
+   for review.
 5. A frequency is never rounded or guessed. It's the same whole number of hertz in any unit.
 6. The list is compact. Its ranges are in order, and no two overlap or adjoin.
 7. A report is never made from a table of frequencies that has no rows.
@@ -99,10 +100,9 @@ The report
 The files
 - Ids are compared exactly, apart from spaces around them. A row with the wrong number of cells
   stops the run, as does an unknown setting or a passband that misses the band.
-- A quoted cell may span lines, but the run stops if two of a row's lines each have as many
-  separators as a whole row needs, or more. That's valid CSV, but it's also what two stray quotes,
-  such as ditto marks, make of several rows. A heading may span lines if some row doesn't, and that
-  row has no CR alone with separators on both sides.
+- A line break between quotes needs `--multiline` even in a column that's ignored, or a row that's
+  otherwise blank. The option's names are in lower case with no spaces, and one may be repeated.
 - Lines end in LF or CR LF. A CR alone ends one if the header ends that way, and is otherwise read as
   a space, unless it's between quotes. A CR that ends no line stops the run if its row has enough
-  separators for a whole row on each side of it, counting those between quotes.
+  separators for a whole row on each side of it, counting those between quotes, even with
+  `--multiline`.

@@ -21,6 +21,7 @@ number is that of the transmitter's row in the table of frequencies.
 | `--sources N` | How many sources to name for each range, likeliest first. It's 5 by default. |
 | `--threshold LEVEL` | The weakest level worth flagging, in dBW/m2, with at most one decimal place. Without it, power is ignored. |
 | `--guard N` | How many more channels to ignore on each side of a range. It's a whole number, and 0 by default. |
+| `--multiline TABLES` | The tables whose quoted cells may hold line breaks: `sites`, `licenses` or `frequencies`, or several with commas between. |
 | `--format json` | The same report as JSON, with frequencies in hertz. |
 | `--format ranges` | Just `19,57,166-171,393-399`. The list for review goes to standard error. |
 
@@ -107,8 +108,10 @@ unless they're too far or too weak, and that leaves the exit code at 0.
 canceled. So its transmitters aren't flagged even for an old observation, when they may have been on
 the air.
 
-Stray quotes that would hide a row stop the run, provided that each row is on one line. If a row also
-has a quoted cell of several lines, they can make valid CSV in which a hidden row isn't noticed.
+A table is refused if a quoted cell or heading holds an LF or a CR, since two stray quotes, such as
+ditto marks, make one such cell of the rows between them. If a table really has cells of several lines,
+name it, as in `--multiline sites,licenses`. Its quotes are then taken at their word, so **in a table
+that's named, stray quotes can hide a row.**
 
 ## The receiver
 A JSON file, such as [example/receiver.json](example/receiver.json).

@@ -118,6 +118,7 @@ pub fn Row.cell(self, column: Str) -> Str {
 pub type Rows {
   reader: csv.Reader,
   separator: csv.Separator,
+  is_multiline: Bool,
   lone_crs: read LoneCrs,
   names: List<Text>,
 }
@@ -138,31 +139,26 @@ spec fn lines_left(reader: csv.Reader) -> List<List<List<u8>>> {
 // A heading that contains `stem`, in any case, may be meant as this optional column.
 pub data NearName { stem: Str, column: Str }
 
-pub fn Table.rows(self, required: [Str], optional: [Str], near_names: [NearName] = []) -> Rows {
+// A quoted cell or heading can only hold a line break if `is_multiline` is true.
+pub fn Table.rows(
+  self,
+  required: [Str],
+  optional: [Str],
+  is_multiline: Bool,
+  near_names: [NearName] = [],
+) -> Rows {
   from self
   claim if succeeds { result.remaining() == @records() }
 
   var reader = csv.reader(@text, @separator)
-  if not advance(edit reader, @separator) { fail Unusable { message: "it's empty" } }
+  if not advance(edit reader, is_multiline) { fail Unusable { message: "it's empty" } }
 
   names = reader.row.map(heading => column_name(heading))
   check_columns(names, required, optional)
-  rows = Rows { reader, separator: @separator, lone_crs: @lone_crs, names }
-
-  // A stray quote in the header changes its width too, so only a row of one line can confirm that.
-  if spans_lines(rows.reader.row) and not rows.has_one_line_row() { fail runs_on(rows.reader.line) }
+  rows = Rows { reader, separator: @separator, is_multiline, lone_crs: @lone_crs, names }
   rows.check_lone_crs()
   check_near_names(rows.reader.row, rows.names, near_names)
   rows
-}
-
-fn Rows.has_one_line_row(self) -> Bool {
-  var ahead = copy self
-  while ahead.next() {
-    if not spans_lines(ahead.reader.row) and ahead.separators_around_cr() == 0 { return true }
-  }
-
-  false
 }
 
 pub fn Rows.current(self) -> Row {
@@ -181,7 +177,7 @@ pub fn Rows.next(edit self) -> Bool {
   loop {
     invariant not @reader.is_exact() and @remaining() == (old self).remaining()
 
-    if not advance(edit @reader, @separator) { return false }
+    if not advance(edit @reader, @is_multiline) { return false }
     prove @reader.row.all(cell => cell.is_blank()) == are_blank(as_bytes(@reader.row))
     if @reader.row.all(cell => cell.is_blank()) { continue }
 
@@ -225,7 +221,7 @@ fn Rows.separators_around_cr(self) -> Int {
   most
 }
 
-fn advance(edit reader: csv.Reader, separator: csv.Separator) -> Bool {
+fn advance(edit reader: csv.Reader, is_multiline: Bool) -> Bool {
   proved require not reader.is_exact()
   claim not reader.is_exact()
   claim if succeeds {
@@ -233,28 +229,20 @@ fn advance(edit reader: csv.Reader, separator: csv.Separator) -> Bool {
   }
 
   has_row = reader.next() catch e { fail Unusable { message: "{e}" } }
-  if has_row and hides_rows(reader.row, separator) { fail runs_on(reader.line) }
+
+  // Two stray quotes, such as ditto marks, turn the rows between them into one cell. That's valid
+  // CSV, so only the user can say whether it's meant.
+  if has_row and not is_multiline and spans_lines(reader.row) {
+    fail Unusable {
+      message: "line {reader.line}: a quoted cell holds a line break. If no quote is a stray one, "
+        + "name this table in --multiline",
+    }
+  }
+
   has_row
 }
 
-// Two stray quotes, such as ditto marks, turn all that's between them into one cell. That's valid
-// CSV, and would lose rows without a word. The sign is that two of the row's lines each have enough
-// separators for a whole row, counting those between quotes. A CR there may have ended a line, or
-// been part of a note, so both readings are tried.
-fn hides_rows(cells: [Text], separator: csv.Separator) -> Bool {
-  if not spans_lines(cells) { return false }
-
-  text = cells.join("{Char(separator)}")
-  [text.split_in(line_breaks).list(), text.lines()].any(lines => {
-    lines.count(line => line.split(separator).count() >= cells.size) >= 2
-  })
-}
-
 fn spans_lines(cells: [Text]) -> Bool { cells.any(cell => cell.find_in(line_breaks) is not none) }
-
-fn runs_on(line: Int) -> Unusable {
-  Unusable { message: "line {line}: a quoted cell runs on into what looks like another row" }
-}
 
 fn check_columns(names: [Text], required: [Str], optional: [Str]) {
   for position, name in names {

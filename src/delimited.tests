@@ -1,9 +1,9 @@
 import random
 
-fn rows(text: Str) -> List<Text> {
+fn rows(text: Str, is_multiline: Bool = false) -> List<Text> {
   var found = List<Text>()
   source = Table(text, "site_id")
-  var unread = source.rows(["site_id"], ["name"])
+  var unread = source.rows(["site_id"], ["name"], is_multiline)
   while unread.next() {
     row = unread.current()
     found.push("{row.line}:{row.cell("site_id")}:{row.cell("name")}")
@@ -12,13 +12,18 @@ fn rows(text: Str) -> List<Text> {
   found
 }
 
+fn line_break_on(line: Int) -> Text {
+  "line {line}: a quoted cell holds a line break. If no quote is a stray one, "
+    + "name this table in --multiline"
+}
+
 test "any of the usual separators" {
   text = "site_id,name\n1,Hill\n".replace(",", each(",", ";", "\t", "|"))
   expect rows(text) == ["2:1:Hill"]
 }
 
 test "punctuation in cells or other headings doesn't change the separator" {
-  expect rows("site_id,name\n0,\";\n;\n;Hill\"\n") == ["2:0:;\n;\n;Hill"]
+  expect rows("site_id,name\n0,\";\n;\n;Hill\"\n", is_multiline: true) == ["2:0:;\n;\n;Hill"]
   expect rows("\u{feff}\"Site ID\";a,b,c\n1;a,b,c\n") == ["2:1:"]
 }
 
@@ -32,7 +37,7 @@ test "lines that end in CR are rows, even after a blank line that doesn't" {
 }
 
 test "a CR inside quotes counts as a line, if lines end that way" {
-  expect rows("site_id,x\r1,\"a\rb\"\r2,\r") == ["2:1:", "4:2:"]
+  expect rows("site_id,x\r1,\"a\rb\"\r2,\r", is_multiline: true) == ["2:1:", "4:2:"]
 }
 
 test "quotes and blank rows" {
@@ -65,15 +70,11 @@ test "stray quotes can't hide rows inside a cell" {
   )
 
   written = text.replace(",", each(",", "\t")).replace("\n", each("\n", "\r\n", "\r"))
-  expect rows(written) fails Unusable {
-    message: "line 2: a quoted cell runs on into what looks like another row",
-  }
+  expect rows(written) fails Unusable { message: line_break_on(2) }
 }
 
 test "nor inside a heading" {
-  expect rows("site_id,\"notes\n1,dish 12\"\n") fails Unusable {
-    message: "line 1: a quoted cell runs on into what looks like another row",
-  }
+  expect rows("site_id,\"notes\n1,dish 12\"\n") fails Unusable { message: line_break_on(1) }
 }
 
 test "nor when their lines have other quotes or separators" {
@@ -84,9 +85,7 @@ test "nor when their lines have other quotes or separators" {
     "site_id,name\n2,\"Lake\nby the road, left, up\"\n",
   )
 
-  expect rows(text) fails Unusable {
-    message: "line 2: a quoted cell runs on into what looks like another row",
-  }
+  expect rows(text) fails Unusable { message: line_break_on(2) }
 }
 
 test "a heading can't hide rows by changing the table's width" {
@@ -96,9 +95,7 @@ test "a heading can't hide rows by changing the table's width" {
     "site_id,a,\"b\n1,12\",\n2,,\"\n3,12\",\n",
   )
 
-  expect rows(text) fails Unusable {
-    message: "line 1: a quoted cell runs on into what looks like another row",
-  }
+  expect rows(text) fails Unusable { message: line_break_on(1) }
 }
 
 test "stray quotes can't make one row of two that a CR alone divides" {
@@ -109,47 +106,62 @@ test "stray quotes can't make one row of two that a CR alone divides" {
     "site_id,x,y\n1,,\"\r2,old\rmast,\"\n",
   )
 
-  expect rows(text.replace(",", each(",", "\t")).replace("\n", each("\n", "\r\n"))) fails Unusable {
+  written = text.replace(",", each(",", "\t")).replace("\n", each("\n", "\r\n"))
+  expect rows(written) fails Unusable { .. }
+  expect rows(written, is_multiline: true) fails Unusable {
     message: "line 2: a CR alone divides what look like two rows",
   }
 }
 
 test "nor of the header and a row" {
-  expect rows("\nsite_id,\"a\nb\",\r\"1,x,y\"\n2,x,y\n") fails Unusable {
+  expect rows("\nsite_id,\"a\nb\",\r\"1,x,y\"\n2,x,y\n", is_multiline: true) fails Unusable {
     message: "line 2: a CR alone divides what look like two rows",
   }
 }
 
-test "nor do two such rows confirm the width of a heading that hides a third" {
-  expect rows("site_id,a,\"b\n1\",,\n2,,\r3,,\n") fails Unusable {
-    message: "line 1: a quoted cell runs on into what looks like another row",
-  }
+test "nor can a heading hide a row above two such rows" {
+  expect rows("site_id,a,\"b\n1\",,\n2,,\r3,,\n") fails Unusable { message: line_break_on(1) }
 }
 
 test "a CR in a note doesn't let stray quotes hide the note's line" {
   expect rows("site_id,a,b,c\n1,\",old\rmast,x\n2,\",a,b\n") fails Unusable {
-    message: "line 2: a quoted cell runs on into what looks like another row",
+    message: line_break_on(2),
   }
 }
 
 test "a CR alone in a note is a space, unless it's between quotes" {
-  expect rows("site_id,name,x\n1,old\rmast,\"a,b,c\"\r\r\n \r \n2,\"a,\rb\rc\",\n")
-    == ["2:1:old mast", "4:2:a,\rb\rc"]
-  expect rows("site_id,\"Power\n(kW)\",name\n1,,old\rmast\n") == ["3:1:old mast"]
+  expect rows(
+    "site_id,name,x\n1,old\rmast,\"a,b,c\"\r\r\n \r \n2,\"a,\rb\rc\",\n",
+    is_multiline: true,
+  ) == ["2:1:old mast", "4:2:a,\rb\rc"]
+  expect rows("site_id,\"Power\n(kW)\",name\n1,,old\rmast\n", is_multiline: true)
+    == ["3:1:old mast"]
+  expect rows("site_id,name\n1,old\rmast\n") == ["2:1:old mast"]
 }
 
 test "a CR after a heading of several lines ends a line" {
-  expect rows("site_id,\"Power\n(kW)\"\r1,\r2,\n3,\r4,\n") == ["3:1:", "4:2:", "5:3:", "6:4:"]
+  expect rows("site_id,\"Power\n(kW)\"\r1,\r2,\n3,\r4,\n", is_multiline: true)
+    == ["3:1:", "4:2:", "5:3:", "6:4:"]
 }
 
-test "a cell may still have several lines" {
-  expect rows("site_id,name\n1,\"Hill,\nnorth\"\n3,c\n") == ["2:1:Hill,\nnorth", "4:3:c"]
-  expect rows("site_id,x,y,name\n2,,,\"Lake\nby the road, left, up\"\n")
-    == ["2:2:Lake\nby the road, left, up"]
-}
+test "a cell or a heading has several lines only in a table that may" {
+  (text, line, expected) = each(
+    ("site_id,name\n1,\"Hill,\nnorth\"\n3,c\n", 2, "2:1:Hill,\nnorth + 4:3:c"),
+    (
+      "site_id,x,y,name\n2,,,\"Lake\nby the road, left, up\"\n",
+      2,
+      "2:2:Lake\nby the road, left, up",
+    ),
+    ("site_id,name\n2,\"Lake\nby the road, left, up\"\n", 2, "2:2:Lake\nby the road, left, up"),
+    ("site_id,name\n1, \"old\rmast\" \n", 2, "2:1:old\rmast"),
+    ("site_id,name\n1,a\n,\"\n\"\n", 3, "2:1:a"),
+    ("site_id,\"Power\n(kW)\",name,x\n1,,\"a\nb\",\n2,,c,\n", 1, "3:1:a\nb + 5:2:c"),
+    ("\nsite_id,\"Power\n(kW)\",name\n1,,\"a\nb\"\n", 2, "4:1:a\nb"),
+    ("site_id,\"Power\n(kW)\"\n", 1, ""),
+  )
 
-test "and so may a heading" {
-  expect rows("site_id,\"Power\n(kW)\",name,x\n1,,\"a\nb\",\n2,,c,\n") == ["3:1:a\nb", "5:2:c"]
+  expect rows(text) fails Unusable { message: line_break_on(line) }
+  expect rows(text, is_multiline: true).join(" + ") == expected
 }
 
 // A name is made of what could confuse the guess at the separator, or the repair of quotes.
@@ -168,23 +180,19 @@ test "a well-formed table reads back, with each row's line" (names: List<List<Pi
   separator = each(",", ";", "\t", "|")
   ending = each("\n", "\r\n", "\r")
   var text = "site_id{separator}name{ending}", expected = List<Text>()
-  var ambiguous_line: Int? = none
+  var first_with_break: Int? = none
   for id, pieces in names {
     name = pieces.map(piece => piece.written).join("")
     line = text.replace(ending, "\n").count("\n") + 1
     expected.push("{line}:{id}:{name.trim()}")
     cell = if pieces.all(piece => piece == :word) { name } else { "\"{name.replace(`"`, `""`)}\"" }
-    written = "{id}{separator}{cell}"
-    text.add(written + ending)
-
-    if written.lines().count(part => part.contains(separator)) > 1 {
-      ambiguous_line = ambiguous_line else line
-    }
+    text.add("{id}{separator}{cell}{ending}")
+    if pieces.has(:line_break) { first_with_break = first_with_break else line }
   }
 
-  if ambiguous_line is some(line) {
-    message = "line {line}: a quoted cell runs on into what looks like another row"
-    expect rows(text) fails Unusable { message }
+  expect rows(text, is_multiline: true) == expected
+  if first_with_break is some(line) {
+    expect rows(text) fails Unusable { message: line_break_on(line) }
   } else {
     expect rows(text) == expected
   }
@@ -281,7 +289,7 @@ test "whatever its line endings, a table is refused or gives every row" (lines: 
     number += 1
   }
 
-  found = rows(text) catch _ {
+  found = rows(text, is_multiline: true) catch _ {
     expect not has_header or endings.size > 1
     return
   }

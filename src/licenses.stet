@@ -79,7 +79,7 @@ const near_names = [
   NearName { stem: "start", column: "starts" },
 ]
 
-pub fn parse(text: Str, day: Date) -> Licenses {
+pub fn parse(text: Str, day: Date, is_multiline: Bool = false) -> Licenses {
   spec records = Table(text, "license_id").records()
   claim if succeeds {
     every id: Text {
@@ -107,7 +107,8 @@ pub fn parse(text: Str, day: Date) -> Licenses {
 
   var by_id = Map<Text, License>()
   source = Table(text, "license_id")
-  var rows = source.rows(["license_id", "status"], ["holder", "starts", "expires"], near_names)
+  var rows =
+    source.rows(["license_id", "status"], ["holder", "starts", "expires"], is_multiline, near_names)
   spec var done = 0
   loop {
     invariant 0 <= done <= records.size and rows.remaining() == records[done..]

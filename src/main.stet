@@ -8,6 +8,7 @@ import ./input { Unusable }
 import ./json_report
 import ./level { Decibels }
 import ./licenses
+import ./multiline { Multiline, TableName }
 import ./prediction { Tuning }
 import ./receiver { Receiver }
 import ./sites
@@ -26,13 +27,22 @@ data Options {
   sources: SourceCount = 5,  // how many sources to name for each range
   threshold: Decibels?,      // the weakest level worth flagging, in dBW/m2
   guard: Guard = Guard {},   // how many more channels to ignore on each side of a range
+  // the tables whose quoted cells may hold line breaks, as in sites,licenses
+  multiline: Multiline?,
 }
 
 type Format = text | json | ranges
 type SourceCount = Int where it >= 1
 
 Options is cli.Cli {
-  format as "--format", threshold as "--threshold LEVEL", guard as "--guard N"
+  format as "--format",
+  threshold as "--threshold LEVEL",
+  guard as "--guard N",
+  multiline as "--multiline TABLES"
+}
+
+fn Options.is_multiline(self, name: TableName) -> Bool {
+  @multiline is some(named) and named.tables.has(name)
 }
 
 // The report is whole, but some transmitters are in doubt because their rows are damaged.
@@ -47,11 +57,14 @@ fn load<T: Owned>(file: cli.File, parse: fn(Str) -> T fails Unusable) -> T {
 }
 
 fn load_register(options: Options, telescope: Receiver, day: Date) -> List<Transmitter> {
-  all_sites = load(options.sites, text => sites.parse(text))
-  all_licenses = load(options.licenses, text => licenses.parse(text, day))
+  all_sites = load(options.sites, text => sites.parse(text, options.is_multiline(:sites)))
+  all_licenses =
+    load(options.licenses, text => { licenses.parse(text, day, options.is_multiline(:licenses)) })
+
   reads_power = options.threshold is not none
   load(options.frequencies, text => {
-    transmitters.join(text, all_licenses, all_sites, telescope.location, reads_power)
+    is_multiline = options.is_multiline(:frequencies)
+    transmitters.join(text, all_licenses, all_sites, telescope.location, reads_power, is_multiline)
   })
 }
 

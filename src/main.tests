@@ -172,7 +172,7 @@ test "the exit code is 1 just when a reviewed transmitter has a cell that can't 
 test "the register can't add lines to the report or control the terminal" with scenarios {
   with_example(() => {
     write_frequencies(["\"L\n9\u{1b}[2J\",S1,\"1\n\u{1b}\",1 kHz"])
-    report = run_command(dated).stdout
+    report = run_command("{dated} --multiline frequencies").stdout
     expect not report.contains("\u{1b}")
     expect report.lines().size == 8
   })
@@ -973,7 +973,7 @@ test "a table that's given in two parts is refused" with scenarios {
 
 test "so is any option that's given twice, even with the same value" with scenarios {
   joint = each(" ", "=")
-  settings = "--format text --sources 5 --threshold -150 --guard 0"
+  settings = "--format text --sources 5 --threshold -150 --guard 0 --multiline sites"
   words = "{dated} {settings}".words().map(word => "{word}")
   with_example(() => {
     expect run_command(words.join(" ")).exit_code == 0
@@ -1076,6 +1076,62 @@ test "nor a license's renewal" with scenarios {
       "license_id,status,expires,holder,note\n"
         + "L1,expired,2020-01-01,\"\nL1,active,2030-01-01,\",renewed\n",
     )
-    expect run_command(dated) == line_break_in("l", 2)
+    expect run_command(dated + each("", " --multiline sites,frequencies --format ranges"))
+      == line_break_in("l", 2)
+  })
+}
+
+test "quotes are taken at their word in the tables that --multiline names" with scenarios {
+  with_three_sites(() => {
+    write_file(
+      "l",
+      "license_id,status,address\nL1,active,\"Valley TV\n12 Main St, Penticton, BC\"\n",
+    )
+    write_file(
+      "f",
+      "license_id,site_id,frequency,bandwidth,note\n"
+        + "L1,S1,500.5 MHz,1 kHz,\"two\nlines\"\nL1,S1,600.5 MHz,1 kHz,\n",
+    )
+    expect run_command("{dated} --multiline frequencies,licenses") == CommandResult {
+      stdout: """
+        Ignore 2 of 400 channels on 2027-01-08, in 2 ranges.
+        Transmitters: 2 kept, 0 inactive, 0 too far, 0 in doubt.
+
+        100 (500 to 501 MHz)
+          100 direct: line 2, 500.5 MHz, license L1, site S1 (Pine Ridge), 20.0 km
+
+        200 (600 to 601 MHz)
+          200 direct: line 4, 600.5 MHz, license L1, site S1 (Pine Ridge), 20.0 km
+
+        """,
+    }
+  })
+}
+
+test "and in no other table" with scenarios {
+  (name, file, text) = each(
+    ("sites", "s", "site_id,latitude,longitude,note\nS1,49.5,-119.62,"),
+    ("licenses", "l", "license_id,status,note\nL1,active,"),
+    ("frequencies", "f", "license_id,site_id,frequency,bandwidth,note\nL1,S1,450.5 MHz,1 kHz,"),
+  )
+
+  named = each("sites", "licenses", "frequencies", "licenses,sites", "sites,frequencies,sites")
+  with_one_transmitter(() => {
+    write_file(file, "{text}\"a{each("\n", "\r\n", "\r")}b\"\n")
+    expect run_command("{ranges_in_march} --multiline {named}")
+      == if named.contains(name) {
+        CommandResult { stdout: "50\n" }
+      } else {
+        line_break_in(file, 2)
+      }
+  })
+}
+
+test "any other value of --multiline is refused" with scenarios {
+  value = each("", "all", "Sites", "site", "receiver", "sites,", ",sites", "sites;licenses")
+  with_example(() => {
+    expect run_command("{dated} --multiline={value}") == refusal(
+      "--multiline must be sites, licenses or frequencies, or several with commas between (see --help)"
+    )
   })
 }

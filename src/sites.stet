@@ -32,7 +32,7 @@ spec fn is_told_by(records: [Record], id: [u8], location: Fact<Location>) -> Boo
   }
 }
 
-pub fn parse(text: Str) -> Sites {
+pub fn parse(text: Str, is_multiline: Bool = false) -> Sites {
   spec records = Table(text, "site_id").records()
   claim if succeeds {
     every id: Text {
@@ -46,7 +46,7 @@ pub fn parse(text: Str) -> Sites {
 
   var by_id = Map<Text, Site>()
   source = Table(text, "site_id")
-  var rows = source.rows(["site_id", "latitude", "longitude"], ["name"])
+  var rows = source.rows(["site_id", "latitude", "longitude"], ["name"], is_multiline)
   spec var done = 0
   loop {
     invariant 0 <= done <= records.size and rows.remaining() == records[done..]

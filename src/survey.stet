@@ -360,11 +360,12 @@ pub proof fn every_row_is_counted(
   sites: Sites,
   telescope: Receiver,
   threshold: Decibels?,
+  is_multiline: Bool,
 ) {
   spec tuning = Tuning { ..telescope.tuning, threshold }
   spec reads_power = threshold is not none
   claim if transmitters.join(
-    frequencies, licenses, sites, telescope.location, reads_power,
+    frequencies, licenses, sites, telescope.location, reads_power, is_multiline,
   ) returns register {
     if survey(register, tuning, telescope.radius_meters) returns found {
       Table(frequencies, "license_id").records().size

@@ -75,6 +75,7 @@ pub fn join(
   sites: Sites,
   telescope: Location,
   reads_power: Bool = false,
+  is_multiline: Bool = false,
 ) -> List<Transmitter> {
   // Each row becomes exactly one transmitter, whatever is wrong with its cells.
   spec records = Table(text, "license_id").records()
@@ -109,7 +110,7 @@ pub fn join(
 
   var joined = List<Transmitter>()
   source = Table(text, "license_id")
-  var rows = source.rows(required, optional)
+  var rows = source.rows(required, optional, is_multiline)
   loop {
     invariant joined.size <= records.size and rows.remaining() == records[joined.size..]
 
