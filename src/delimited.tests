@@ -27,6 +27,12 @@ test "punctuation in cells or other headings doesn't change the separator" {
   expect rows("\u{feff}\"Site ID\";a,b,c\n1;a,b,c\n") == ["2:1:"]
 }
 
+test "nor does it in a heading of several lines, before the key" {
+  text = "a,b,c,d,\"|\n|\n\",site_id,e\nx,x,x,\"| \t;\"\";a\",\"aa\",1,x\n"
+  expect rows(text) fails Unusable { message: line_break_on(1) }
+  expect rows(text, is_multiline: true) == ["4:1:"]
+}
+
 test "columns are found in any order and case, and others are ignored" {
   expect rows("\u{feff}Name,x,x, Site ID \r\nHill,,, 1 \r\n") == ["2:1:Hill"]
   expect rows("site_id,x\n1,y\n") == ["2:1:"]
