@@ -204,6 +204,22 @@ test "a well-formed table reads back, with each row's line" (names: List<List<Pi
   }
 }
 
+test "so does one with any headings beside the key" (seed: Int) {
+  separator = each(",", ";", "\t", "|")
+  var rng = random.new(seed)
+  for _ in 0..100 {
+    var headings = List.filled_by(rng.between(1, 3), _ => {
+      pieces = List.filled_by(rng.below(7), _ => Piece.all[rng.below(Piece.all.size)].written)
+      "\"{pieces.join("").replace(`"`, `""`)}\""
+    })
+
+    headings.insert(rng.between(0, headings.size), "site_id")
+    header = headings.join(separator)
+    text = "{header}\n{headings.map(_ => "1").join(separator)}\n"
+    expect rows(text, is_multiline: true) == ["{header.count("\n") + 2}:1:"]
+  }
+}
+
 const plain_cells: [Str; 5] = ["Hill", "", "12\"", "\"Hill, north\"", "\"Big\" Hill"]
 const unclosed_cells: [Str; 3] = ["\"", "\"Big", "\"Big, old"]
 
