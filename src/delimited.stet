@@ -15,14 +15,32 @@ type LoneCrs = Map<Int, List<Int>>
 pub fn Table.new(text: Str, key: Str) -> Table {
   // The library would go by the first line even if it's blank, and count no CR between quotes.
   if has_cr_after_header(text) {
-    repaired(text.replace("\r\n", "\n").replace("\r", "\n"), key)
+    divided(text.replace("\r\n", "\n").replace("\r", "\n"), key)
   } else {
-    repaired(text, key)
+    divided(text, key)
   }
 }
 
-fn repaired(text: Str, key: Str) -> Table {
-  separator = separator_of(text, key)
+// Punctuation in the cells can mislead the guess at the separator, so it gives way to one that
+// finds the key.
+fn divided(text: Str, key: Str) -> Table {
+  guess = csv.guess_separator(text)
+  candidates: [csv.Separator; 5] = [guess, ',', ';', '\t', '|']
+  for separator in candidates {
+    candidate = repaired(text, separator)
+    if candidate.has_column(key) { return candidate }
+  }
+
+  repaired(text, guess)
+}
+
+fn Table.has_column(self, name: Str) -> Bool {
+  var reader = csv.reader(@text, @separator)
+  has_header = reader.next() catch _ { false }
+  has_header and reader.row.any(heading => column_name(heading) == name)
+}
+
+fn repaired(text: Str, separator: csv.Separator) -> Table {
   leniency = csv.Leniency { quotes: :allow_stray, trim_around_quotes: true, allow_lone_cr: true }
   strict = csv.repair(text, separator, leniency)
   Table { lone_crs: find_lone_crs(text, strict, separator), text: strict, separator }
@@ -52,18 +70,6 @@ fn has_cr_after_header(text: Str) -> Bool {
   from_header = bytes[bytes.skip(0, line_breaks)..]
   end = from_header.find_in(line_breaks) else return false
   from_header[end] == '\r' and from_header.get(end + 1) != '\n'
-}
-
-// Punctuation in the cells can mislead the guess, so it gives way to a separator that finds the
-// key.
-fn separator_of(text: Str, key: Str) -> csv.Separator {
-  guess = csv.guess_separator(text)
-  lines = text.trim_prefix("\u{feff}").split_in(line_breaks)
-  header = lines.first_where(line => not line.is_empty()) else return guess
-  candidates: [csv.Separator; 5] = [guess, ',', ';', '\t', '|']
-  candidates.first_where(separator => {
-    header.split(separator).any(heading => column_name(heading.trim().trim_chars("\"")) == key)
-  }) else guess
 }
 
 fn column_name(heading: Str) -> Text { heading.trim().lower_ascii().replace(" ", "_") }
