@@ -1135,3 +1135,18 @@ test "any other value of --multiline is refused" with scenarios {
     )
   })
 }
+
+fn second_header_in(name: Str, line: Int) -> CommandResult {
+  refusal("{name}: line {line}: a second header, but a table can only have one")
+}
+
+test "a second header isn't read as a site" with scenarios {
+  with_one_transmitter(() => {
+    write_file("r", plain_receiver.replace("49.32", "50.5").replace("-119.62", "6.9"))
+    write_file(
+      "s",
+      "site_id,latitude,longitude\nS0,50.6,6.9\nSite ID,Longitude,Latitude\nS1,6.9,50.7\n",
+    )
+    expect run_command(dated) == second_header_in("s", 3)
+  })
+}
