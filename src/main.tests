@@ -1150,3 +1150,43 @@ test "a second header isn't read as a site" with scenarios {
     expect run_command(dated) == second_header_in("s", 3)
   })
 }
+
+// A header as another program might write it, with the columns in any order.
+fn draw_header(edit rng: random.Rng, names: [Str]) -> Text {
+  var headings = names.map(name => {
+    var heading: Text = name
+    if rng.chance(0.3) { heading = heading.upper_ascii() }
+    if rng.chance(0.3) { heading = heading.replace("_", " ") }
+    if rng.chance(0.3) { heading = " {heading} " }
+    if rng.chance(0.3) { heading = "\"{heading}\"" }
+    if rng.chance(0.3) { " {heading}" } else { heading }
+  })
+
+  rng.shuffle(edit headings)
+  "{if rng.chance(0.5) { "\u{feff}" } else { "" }}{headings.join(",")}"
+}
+
+test "any two tables that are joined end to end are refused" (seed: Int) with scenarios {
+  (file, required) = each(
+    ("s", "site_id latitude longitude"),
+    ("l", "license_id status"),
+    ("f", "license_id site_id frequency bandwidth"),
+  )
+
+  var rng = random.new(seed)
+  with_one_transmitter(() => {
+    for _ in 0..10 {
+      var lines = List<Text>(), header_line = 0
+      for _ in 0..2 {
+        names = required.words().list() + ["note", "name"][..rng.below(3)]
+        header_line = lines.size + 1
+        lines.push(draw_header(edit rng, names))
+        lines.grow_by(rng.below(3), names.map(_ => "1").join(","))
+      }
+
+      write_file(file, lines.join(["\n", "\r\n", "\r"][rng.below(3)]))
+      options = ["", " --multiline sites,licenses,frequencies"][rng.below(2)]
+      expect (lines, run_command(dated + options)) == (lines, second_header_in(file, header_line))
+    }
+  })
+}
