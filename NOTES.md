@@ -100,6 +100,8 @@ The report
 The files
 - Ids are compared exactly, apart from spaces around them. A row with the wrong number of cells
   stops the run, as does an unknown setting or a passband that misses the band.
+- With a threshold, `power` is a required column, so a row has to name it too to be a second header.
+  One that names just the other four is a damaged transmitter, and the exit code is 1.
 - A line break between quotes needs `--multiline` even in a column that's ignored, or a row that's
   otherwise blank. The option's names are in lower case with no spaces, and one may be repeated.
 - Lines end in LF or CR LF. A CR alone ends one if the header ends that way, and is otherwise read as

@@ -79,7 +79,8 @@ together, and `--sources` limits that one list.
 Three UTF-8 tables, each with a header row, divided by commas, semicolons, tabs or bars. Columns may
 be in any order and case, and others are ignored. Each row of frequencies is one transmitter.
 A table of frequencies with no rows, blank ones aside, is refused, since it would pass for an
-all-clear.
+all-clear. So is any table with a row that names all of its required columns, in any order. That's a
+second header, as when two tables are joined end to end, and the columns below it may have moved.
 
 | Table | Required columns | Optional columns |
 |-|-|-|

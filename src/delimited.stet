@@ -74,6 +74,19 @@ fn has_cr_after_header(text: Str) -> Bool {
 
 fn column_name(heading: Str) -> Text { heading.trim().lower_ascii().replace(" ", "_") }
 
+// A table that was joined to another may still have its byte-order mark, which keeps its first
+// heading's quotes from being read as quotes.
+fn is_heading_for(cell: Str, name: Str) -> Bool {
+  heading = if cell.strip_prefix("\u{feff}") is some(rest) {
+    rest.trim().trim_chars("\"")
+  } else {
+    cell
+  }
+
+  // Every row is tried, and the sizes spare most of its cells a copy.
+  heading.trim().size == name.size and column_name(heading) == name
+}
+
 // A row as claims see it: its cells, and the names of the columns that they're in.
 pub spec data Record { names: List<List<u8>>, cells: List<List<u8>> }
 
@@ -127,6 +140,7 @@ pub type Rows {
   is_multiline: Bool,
   lone_crs: read LoneCrs,
   names: List<Text>,
+  required: List<Text>,
 }
   claim not @reader.is_exact()
 
@@ -161,7 +175,15 @@ pub fn Table.rows(
 
   names = reader.row.map(heading => column_name(heading))
   check_columns(names, required, optional)
-  rows = Rows { reader, separator: @separator, is_multiline, lone_crs: @lone_crs, names }
+  rows = Rows {
+    reader,
+    separator: @separator,
+    is_multiline,
+    lone_crs: @lone_crs,
+    names,
+    required: required.map(name => copy name),
+  }
+
   rows.check_lone_crs()
   check_near_names(rows.reader.row, rows.names, near_names)
   rows
@@ -186,6 +208,13 @@ pub fn Rows.next(edit self) -> Bool {
     if not advance(edit @reader, @is_multiline) { return false }
     prove @reader.row.all(cell => cell.is_blank()) == are_blank(as_bytes(@reader.row))
     if @reader.row.all(cell => cell.is_blank()) { continue }
+
+    // The rows below another header may have their columns in another order.
+    if @required.all(name => @reader.row.any(cell => is_heading_for(cell, name))) {
+      fail Unusable {
+        message: "line {@reader.line}: a second header, but a table can only have one",
+      }
+    }
 
     // A row of another length may have its cells under the wrong names.
     if @reader.row.size != @names.size {

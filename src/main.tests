@@ -1151,6 +1151,13 @@ test "a second header isn't read as a site" with scenarios {
   })
 }
 
+test "a row that names only some of the required columns is a row" with scenarios {
+  with_one_transmitter(() => {
+    write_file("s", "site_id,latitude,longitude\nsite_id,latitude,east\nS1,49.5,-119.62\n")
+    expect run_command(ranges_in_march) == CommandResult { stdout: "50\n" }
+  })
+}
+
 // A header as another program might write it, with the columns in any order.
 fn draw_header(edit rng: random.Rng, names: [Str]) -> Text {
   var headings = names.map(name => {

@@ -92,3 +92,11 @@ test "the columns of power are checked only if they're read" {
   expect powered(headings, cells) fails Unusable { message: complaint } and complaint == message
   expect powered(headings, cells, reads_power: false) == (none, none)
 }
+
+test "a second header has to name power too, if that's read" {
+  cells = "S1,1 kW\nlicense_id,site_id,frequency,bandwidth"
+  message = "line 3: a second header, but a table can only have one"
+  expect powered("site_id,power", "{cells},power") fails Unusable { message }
+  expect powered("site_id,power", "{cells},note", reads_power: false) fails Unusable { message }
+  expect powered("site_id,power", "{cells},note") == (-81.9, none)
+}
