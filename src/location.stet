@@ -2,7 +2,10 @@
 
 pub type Latitude = F64 where -90.0 <= it <= 90.0, "must be -90 to 90"
 pub type Longitude = F64 where -180.0 <= it <= 180.0, "must be -180 to 180"
+
+// People write 0, 0 for "not known". Taken at its word, it would make what's near look far away.
 pub data Location { latitude: Latitude, longitude: Longitude }
+  where latitude != 0.0 or longitude != 0.0
 
 const earth_radius_meters = 6_371_008.8
 

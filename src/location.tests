@@ -11,7 +11,7 @@ test "London is 344 km from Paris" {
 }
 
 test "opposite points are half the world apart" {
-  expect at(0.0, 0.0).meters_to(at(0.0, 180.0)) == 20_015_114
+  expect at(0.0, -90.0).meters_to(at(0.0, 90.0)) == 20_015_114
   expect at(90.0, 0.0).meters_to(at(-90.0, 0.0)) == 20_015_114
 }
 

@@ -88,14 +88,11 @@ fn location_in(row: Row) -> Fact<Location> {
   (some(degrees_north), some(degrees_east)) =
     (latitude, longitude) else return :unknown(:gap("the site has no coordinates"))
 
-  location = Location { latitude: degrees_north, longitude: degrees_east }
-
-  // Registers write 0, 0 for "not known". Taken at its word, the site would be dropped as far away.
-  if location.latitude == 0.0 and location.longitude == 0.0 {
+  if degrees_north == 0.0 and degrees_east == 0.0 {
     return :unknown(:gap("the site's coordinates are 0, 0"))
   }
 
-  :known(location)
+  :known(Location { latitude: degrees_north, longitude: degrees_east })
 }
 
 fn read_latitude(text: Str) -> Latitude? { Latitude.of(try text.to_float()) }
