@@ -119,7 +119,7 @@ A JSON file, such as [example/receiver.json](example/receiver.json).
 
 | Setting | Meaning |
 |-|-|
-| `latitude`, `longitude` | Where the telescope is. |
+| `latitude`, `longitude` | Where the telescope is. They can't both be 0. |
 | `radius_km` | How far away a transmitter can be and still count. |
 | `sample_rate` | The rate of real samples, as in `"800 MHz"`. The band is half as wide. |
 | `band_start` | The band's lowest sky frequency. Signals fold at the band's two edges, so with no mixer this is a multiple of half the sample rate. |

@@ -38,6 +38,10 @@ pub fn parse(text: Str) -> Receiver {
   radius_meters = description.radius_km.units
   if radius_meters < 0 { fail invalid("radius_km", "can't be negative") }
 
+  if description.latitude == 0.0 and description.longitude == 0.0 {
+    fail Unusable { message: `"latitude" and "longitude" are both 0, which stands for "not known"` }
+  }
+
   band = description.band()
   passband = if description.passband is some(given) { given.around(band) } else { none }
   Receiver {
