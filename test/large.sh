@@ -67,3 +67,23 @@ tr , '\n' < ranges | cmp expected -
 eighth=$((rows / 8))
 flag --threshold -100 > report
 grep -q "^Transmitters: $eighth kept, .* $quarter too far, $eighth too weak, $quarter in doubt" report
+
+# A note of two lines in every row stops the run unless it's asked for, and then changes no range.
+mv frequencies.csv one_line_rows.csv
+awk '{ print $0 (NR == 1 ? ",note" : ",\"two\nlines, a, b, c, d, e\"") }' one_line_rows.csv \
+  > frequencies.csv
+expect_refusal() {
+  code=0
+  flag > report 2> err || code=$?
+  [ "$code" = 2 ]
+  [ ! -s report ]
+  grep -q "$1" err
+}
+
+expect_refusal 'frequencies.csv: line 2: .*--multiline'
+flag --multiline frequencies --threshold -100 --format ranges > ranges 2> review
+tr , '\n' < ranges | cmp expected -
+
+# A second header is found however far down it is.
+cat one_line_rows.csv one_line_rows.csv > frequencies.csv
+expect_refusal "frequencies.csv: line $((rows + 2)): a second header"
