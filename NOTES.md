@@ -1,11 +1,5 @@
 # Notes
 
-## Open question
-Should ranges that meet once they're widened stay apart? The ticket for `--guard` says that each range
-keeps its own sources, which would list ranges that overlap or adjoin, against rule 6. So those are
-joined into one range, with the sources of them all, and `--sources` limits that one list. The same
-channels are flagged either way.
-
 ## Rules that must always hold
 1. No spoiled channel is missed. If any part of a channel overlaps a signal or one of its harmonics,
    directly or after folding, the channel is flagged. A threshold drops only the signals and harmonics
@@ -40,7 +34,8 @@ Licenses
   status isn't in force. A status that's not listed here does too, unless the day is outside the term.
 - A heading that's near `expires` or `starts` is ignored if the proper column is there. Otherwise it
   stops the run, even if the table has no rows, and the message names it and the column that's wanted.
-- A license with several rows is active if any row is, and otherwise in doubt if any row is.
+- A license with several rows is active if any row is, and otherwise in doubt if any row is. The
+  reason is that of its first damaged row, or else of its first row that's in doubt.
 
 Sites
 - A location isn't known if the site isn't given or isn't in its table, if a coordinate is blank or

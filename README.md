@@ -101,6 +101,9 @@ column. Units ignore case, except that mW and MW must be written just so. Only d
 A blank or zero watts is unknown. Anything else that can't be read, or is outside -100 to 100 dBW, is
 unknown and damaged: its transmitter is reviewed, with exit code 1, unless it's inactive or too far.
 
+**0 dBm is a real power,** of 1 mW, as 0 dBW is of 1 W. If the register writes it for "not known", make
+those cells blank, or a threshold may drop their transmitters as too weak.
+
 **A license whose status is in force after its `expires` is in doubt,** since its renewal may be
 pending. Unless another row shows it active, its transmitters aren't flagged. They're listed for review
 unless they're too far or too weak, and that leaves the exit code at 0.
@@ -113,6 +116,12 @@ A table is refused if a quoted cell or heading holds an LF or a CR, since two st
 ditto marks, make one such cell of the rows between them. If a table really has cells of several lines,
 name it, as in `--multiline sites,licenses`. Its quotes are then taken at their word, so **in a table
 that's named, stray quotes can hide a row.**
+
+In a table whose lines end in LF, a CR alone ends no line. If it joins two short rows into one that's
+as wide as the header, the second isn't noticed.
+
+**A table that's cut short isn't noticed if it's still well formed.** Its missing rows aren't counted,
+and a last cell that's cut, as from `-119.62` to `-11`, is taken at its word.
 
 ## The receiver
 A JSON file, such as [example/receiver.json](example/receiver.json).
@@ -186,16 +195,19 @@ Proved about the findings, for any receiver, threshold and guard:
   as flagged if, and only if, the transmitter is kept.
 
 Only tested:
-- Choosing the separator, repairing quotes and line endings, noticing rows that stray quotes hide, and
-  which files are refused. Generated tables are written and read back. One with stray quotes, mixed
-  line endings or both has to give every row or be refused. Tables of licenses are generated with
-  proper, near and unrelated headings. The command is run on damaged files.
+- Choosing the separator, repairing quotes and line endings, and which files are refused, such as one
+  with a line break between quotes, a second header or a receiver at 0, 0. Generated tables are written
+  and read back. Without `--multiline`, one with stray quotes and rows of any width has to give every
+  line that isn't blank, or be refused. One of whole rows with mixed line endings has to give every
+  row or be refused. Tables are generated and joined end to end, and tables of licenses are generated
+  with proper, near and unrelated headings. The command is run on damaged files.
 - The distance between two places, which is compared with a second formula.
 - Reading a power, and working out a transmitter's own level from it. Both use floats, and are compared
   with second formulas.
-- Which values of `--guard` are refused, and the number that a report gives for it.
+- That an option that's given twice is refused, which values of `--guard` and `--multiline` are, and
+  the number that a report gives for a guard.
 - The receiver's other settings, and that each step is handed the right file, day and settings.
-- Line numbers, the names of holders and sites, the wording of doubts, whether a doubt is a blank or
+- Line numbers, the names of holders and sites, the wording of doubts, whether a doubt counts as
   damage, and the exit code.
 - How many times a range names a source, the order of sources that tie, and printing.
 
@@ -203,7 +215,7 @@ The whole command is also compared with an independent model, on random receiver
 10 Hz to 100 THz wide. Those have up to 200 channels and 4 harmonics, and registers of up to 11 rows in
 mixed units. All three formats, standard error and the exit code have to match byte for byte, with and
 without a threshold, and with and without a guard. A script checks the ranges and counts for 300,000
-transmitters and 10 million channels, plain, with a threshold and with guards.
+transmitters and 10 million channels, plain, with a threshold, with guards and with cells of two lines.
 
 Everything is held in memory. Two million transmitters took about 5 seconds and 1 to 2 GB, with 3
 harmonics. Memory also grows with the harmonics that get through: 20 million of them took 2.4 GB.
