@@ -27,8 +27,7 @@ data Options {
   sources: SourceCount = 5,  // how many sources to name for each range
   threshold: Decibels?,      // the weakest level worth flagging, in dBW/m2
   guard: Guard = Guard {},   // how many more channels to ignore on each side of a range
-  // the tables whose quoted cells may hold line breaks, as in sites,licenses
-  multiline: Multiline?,
+  multiline: Multiline?,     // the tables whose cells may hold line breaks, as in sites,licenses
 }
 
 type Format = text | json | ranges
@@ -59,7 +58,7 @@ fn load<T: Owned>(file: cli.File, parse: fn(Str) -> T fails Unusable) -> T {
 fn load_register(options: Options, telescope: Receiver, day: Date) -> List<Transmitter> {
   all_sites = load(options.sites, text => sites.parse(text, options.is_multiline(:sites)))
   all_licenses =
-    load(options.licenses, text => { licenses.parse(text, day, options.is_multiline(:licenses)) })
+    load(options.licenses, text => licenses.parse(text, day, options.is_multiline(:licenses)))
 
   reads_power = options.threshold is not none
   load(options.frequencies, text => {
