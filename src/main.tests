@@ -1,83 +1,43 @@
-// These tests run the real main on a simulated machine.
+// Runs the real main on a simulated machine, for the tests in end_to_end/.
 import random
 import server/scenarios { CommandResult, run_command, start_command, write_file }
+import ./end_to_end/files { Files, example, example_report, frequency_table }
 import ./model
 import ./model_reports
 import ./samples
 
-const example_receiver: Str = embed "../example/receiver.json"
-const example_sites: [u8] = embed "../example/sites.csv"
-const example_licenses: [u8] = embed "../example/licenses.csv"
-const example_frequencies: [u8] = embed "../example/frequencies.csv"
-const example_report: Str = embed "../example/report.txt"
+// The machine has a test's four files under the names r, s, l and f.
+pub const inputs = "--receiver r --sites s --licenses l --frequencies f"
+pub const dated = "{inputs} --date 2027-01-08"
 
-const inputs = "--receiver r --sites s --licenses l --frequencies f"
-const dated = "{inputs} --date 2027-01-08"
-
-fn with_example(scene: fn()) {
-  files = [
-    ("r", example_receiver.bytes),
-    ("s", example_sites),
-    ("l", example_licenses),
-    ("f", example_frequencies),
+pub fn with_files(given: Files, scene: fn()) {
+  disk = [
+    ("r", given.receiver.bytes),
+    ("s", given.sites.bytes),
+    ("l", given.licenses.bytes),
+    ("f", given.frequencies.bytes),
   ]
-  scenarios.run(main, autostart: false, files: files, scene)
+  scenarios.run(main, autostart: false, files: disk, scene)
 }
 
-fn write_frequencies(rows: [Str]) {
-  write_file("f", "license_id,site_id,frequency,bandwidth\n" + rows.join("\n"))
+// Runs one command, on a machine of its own.
+pub fn run_on(given: Files, arguments: Str) -> CommandResult {
+  var outcome = CommandResult {}
+  with_files(given, () => { outcome = run_command(arguments) })
+  outcome
 }
 
-fn refusal(message: Str) -> CommandResult {
+pub fn refusal(message: Str) -> CommandResult {
   CommandResult { exit_code: 2, stderr: "flagger: {message}\n" }
 }
 
-fn no_rows() -> CommandResult { refusal("f: it has no rows below its header") }
+pub fn no_rows() -> CommandResult { refusal("f: it has no rows below its header") }
 
-test "the example" with scenarios {
-  with_example(() => {
-    expect run_command(dated) == CommandResult { stdout: example_report }
-  })
-}
+const example_receiver = example.receiver
 
-test "the bare ranges, with the list for review on standard error" with scenarios {
-  with_example(() => {
-    expect run_command("{dated} --format ranges") == CommandResult {
-      stdout: "19,57,166-171,393-399\n",
-      stderr: """
-        For review:
-          line 8, 462.55 MHz, license L2 (Ridge Taxis), site S4 (Quarry)
-            the site has no coordinates
-            not flagged, but would spoil 62
+fn with_example(scene: fn()) { with_files(example, scene) }
 
-        """,
-    }
-
-    write_frequencies(["L4,S1,454.025 MHz,25 kHz"])
-    expect run_command("{dated} --format ranges") == CommandResult { stdout: "\n" }
-  })
-}
-
-test "the report in JSON" with scenarios {
-  expected = `
-    {"date":"2027-01-08","channel_count":400,"flagged_count":7,
-    "transmitters":{"kept":1,"inactive":2,"too_far":0,"in_doubt":1},
-    "ranges":[{"channels":{"first":393,"last":399},"low_hz":793000000,"high_hz":800000000,
-    "source_count":2,"sources":[{"channels":{"first":396,"last":399},"harmonic":1,"folded":false,
-    "transmitter":{"line":2,"license_id":"L3","holder":"Lake Mobile","site_id":"S2",
-    "site_name":"Lake Tower","frequency_hz":801500000,"bandwidth_hz":10000000,
-    "distance_m":55598}}]}],
-    "review":[{"transmitter":{"line":3,"license_id":"L2","holder":"Ridge Taxis","site_id":"S4",
-    "site_name":"Quarry","frequency_hz":462550000},
-    "reasons":["the site has no coordinates","no bandwidth is given"],"flagged":false,
-    "channels":[{"first":62,"last":62}]}]}
-    `
-  with_example(() => {
-    write_frequencies(["L3,S2,801.5 MHz,10 MHz", "L2,S4,462.55 MHz,", "L4,S1,,", "L4,S2,,"])
-    expect run_command("{dated} --format json --sources 1")
-      == CommandResult { stdout: expected.replace("\n", "") + "\n" }
-  })
-}
+fn write_frequencies(rows: [Str]) { write_file("f", frequency_table(rows)) }
 
 test "the date decides which licenses are active, and is today unless it's given" with scenarios {
   with_example(() => {
@@ -85,96 +45,6 @@ test "the date decides which licenses are active, and is today unless it's given
     expect not run_command("{inputs} --date 2020-01-01").stdout.contains("Old Paging")
     expect run_command("{inputs} --date 2030-07-01 --format ranges").stdout == "19,57,170\n"
     expect run_command(inputs) == run_command("{inputs} --date {time.date(Clock.now())}")
-  })
-}
-
-test "sources come by harmonic, then direct before folded, then by distance" with scenarios {
-  with_example(() => {
-    write_frequencies([
-      "L2,S1,195.25 MHz,0 Hz",
-      "L2,S1,390.5 MHz,0 Hz",
-      "L1,S2,409.5 MHz,0 Hz",
-      "L2,S1,409.5 MHz,0 Hz",
-    ])
-    expect run_command("{dated} --sources 3").stdout.contains("""
-      9 (409 to 410 MHz)
-        9 direct: line 5, 409.5 MHz, license L2 (Ridge Taxis), site S1 (Pine Ridge), 20.0 km
-        9 direct: line 4, 409.5 MHz, license L1 (Valley TV), site S2 (Lake Tower), 55.6 km
-        9 folded: line 3, 390.5 MHz, license L2 (Ridge Taxis), site S1 (Pine Ridge), 20.0 km
-        and 1 more
-      """)
-  })
-}
-
-test "damaged rows are reviewed, the rest are used, and the exit code says so" with scenarios {
-  with_example(() => {
-    write_frequencies(["L2,S1,450.5 MHz,", "L2,S1,450.5,1 kHz", "L9,,10 MHz,1 kHz"])
-    expect run_command(dated) == CommandResult {
-      exit_code: 1,
-      stdout: """
-        Ignore 1 of 400 channels on 2027-01-08, in 1 range.
-        Transmitters: 1 kept, 0 inactive, 0 too far, 2 in doubt.
-
-        50 (450 to 451 MHz)
-          50 direct: line 2, 450.5 MHz, license L2 (Ridge Taxis), site S1 (Pine Ridge), 20.0 km
-
-        For review:
-          line 2, 450.5 MHz, license L2 (Ridge Taxis), site S1 (Pine Ridge)
-            no bandwidth is given
-            only its carrier is flagged, and spoils 50
-          line 3, license L2 (Ridge Taxis), site S1 (Pine Ridge)
-            the frequency "450.5" has no unit
-            not flagged
-          line 4, 10 MHz, license L9
-            no site is given
-            the license isn't in the table of licenses
-            not flagged, but would spoil no channel
-
-        """,
-      stderr: "flagger: 2 transmitters have damaged entries: see the list for review\n",
-    }
-  })
-}
-
-type Cell = sound | blank | garbled
-
-fn Cell.written(self, sound: Str) -> Text {
-  match self {
-    :sound => sound
-    :blank => ""
-    :garbled => "???"
-  }
-}
-
-test "the exit code is 1 just when a reviewed transmitter has a cell that can't be read" (
-  statuses: List<Cell>,
-  latitude: Cell,
-  longitude: Cell,
-  frequency: Cell,
-  bandwidth: Cell,
-) with scenarios {
-  with_example(() => {
-    license_rows = statuses.map(status => "L1,{status.written("active")}\n").join("")
-    write_file("l", "license_id,status\nL1,expired\n{license_rows}L1,\n")
-    place = "{latitude.written("49.5")},{longitude.written("-119.6")}"
-    write_file("s", "site_id,latitude,longitude\nS1,{place}\n")
-    write_frequencies(["L1,S1,{frequency.written("450 MHz")},{bandwidth.written("1 kHz")}"])
-
-    // One active row settles a license, whatever its other rows say.
-    is_damaged = [latitude, longitude, frequency, bandwidth].has(:garbled)
-      or (statuses.has(:garbled) and not statuses.has(:sound))
-    outcome = run_command(dated)
-    expect outcome.exit_code == if is_damaged { 1 } else { 0 }
-    expect outcome.stdout.contains("???") == is_damaged
-  })
-}
-
-test "the register can't add lines to the report or control the terminal" with scenarios {
-  with_example(() => {
-    write_frequencies(["\"L\n9\u{1b}[2J\",S1,\"1\n\u{1b}\",1 kHz"])
-    report = run_command("{dated} --multiline frequencies").stdout
-    expect not report.contains("\u{1b}")
-    expect report.lines().size == 8
   })
 }
 
@@ -193,14 +63,6 @@ test "a wrong command line" with scenarios {
   with_example(() => {
     expect run_command(each("", "{inputs} --date 2027-02-30", "{inputs} --sources 0")).exit_code
       == 2
-  })
-}
-
-test "a reader that goes away ends the tool with 141" with scenarios {
-  with_example(() => {
-    process = start_command(dated)
-    process.close_output()
-    expect process.wait_for_exit(1m) == 141
   })
 }
 
