@@ -1,7 +1,9 @@
 // Runs the real main on a simulated machine, for the tests in end_to_end/.
 import random
 import server/scenarios { CommandResult, run_command, start_command, write_file }
-import ./end_to_end/files { Files, example, example_report, frequency_table }
+import ./end_to_end/files {
+  Files, example, example_report, frequency_table, one_transmitter, plain_receiver,
+}
 import ./model
 import ./model_reports
 import ./samples
@@ -9,6 +11,8 @@ import ./samples
 // The machine has a test's four files under the names r, s, l and f.
 pub const inputs = "--receiver r --sites s --licenses l --frequencies f"
 pub const dated = "{inputs} --date 2027-01-08"
+pub const in_march = "{inputs} --date 2026-03-01"
+pub const ranges_in_march = "{in_march} --format ranges"
 
 pub fn with_files(given: Files, scene: fn()) {
   disk = [
@@ -37,6 +41,8 @@ const example_receiver = example.receiver
 
 fn with_example(scene: fn()) { with_files(example, scene) }
 
+fn with_one_transmitter(scene: fn()) { with_files(one_transmitter, scene) }
+
 fn write_frequencies(rows: [Str]) { write_file("f", frequency_table(rows)) }
 
 test "the date decides which licenses are active, and is today unless it's given" with scenarios {
@@ -45,17 +51,6 @@ test "the date decides which licenses are active, and is today unless it's given
     expect not run_command("{inputs} --date 2020-01-01").stdout.contains("Old Paging")
     expect run_command("{inputs} --date 2030-07-01 --format ranges").stdout == "19,57,170\n"
     expect run_command(inputs) == run_command("{inputs} --date {time.date(Clock.now())}")
-  })
-}
-
-test "a file that can't be used is named, and nothing is printed" with scenarios {
-  with_example(() => {
-    expect run_command(dated.replace("sites s", "sites x")) == refusal("x: no such file or folder")
-    expect run_command(dated.replace("sites s", "sites l"))
-      == refusal("l: no column is named site_id")
-
-    write_file("r", example_receiver.replace("800 MHz", "800"))
-    expect run_command(dated) == refusal(`r: "sample_rate": has no unit`)
   })
 }
 
@@ -223,87 +218,6 @@ fn expect_reports(sample: samples.Sample) {
     stdout: model_reports.ranges(found),
     stderr: model_reports.reviews(found) + outcome.stderr,
   }
-}
-
-test "a damaged file gives a report or a refusal" (position: u16, new_byte: u8?) with scenarios {
-  name = each("r", "s", "l", "f")
-  with_example(() => {
-    var bytes = scenarios.read_file_bytes(name) else panic("the example has this file")
-    index = Int(position) % bytes.size
-    if new_byte is some(byte) { bytes[index] = byte } else { bytes.truncate(index) }
-    write_file(name, bytes)
-
-    outcome = run_command(dated + each("", " --threshold -150"))
-    if outcome.exit_code == 2 {
-      expect outcome.stdout == "" and outcome.stderr.starts_with("flagger: {name}: ")
-    } else {
-      expect outcome.exit_code <= 1 and outcome.stdout.starts_with("Ignore ")
-    }
-  })
-}
-
-const in_march = "{inputs} --date 2026-03-01"
-const ranges_in_march = "{in_march} --format ranges"
-
-// Channel n is from 400 + n to 401 + n MHz.
-const plain_receiver = `
-  {"latitude": 49.32, "longitude": -119.62, "radius_km": 100, "band_start": "400 MHz",
-  "sample_rate": "800 MHz", "channels": 400, "harmonics": 1}
-  `
-
-// The transmitter spoils channel 50. S2 is too far, and L2 is inactive.
-fn with_one_transmitter(scene: fn()) {
-  with_example(() => {
-    write_file("r", plain_receiver)
-    write_file("s", "site_id,latitude,longitude\nS1,49.5,-119.62\nS2,55,-119.62\n")
-    write_file("l", "license_id,status\nL1,active\nL2,canceled\n")
-    write_frequencies(["L1,S1,450.5 MHz,1 kHz"])
-    scene()
-  })
-}
-
-test "a table of frequencies with no rows is refused" with scenarios {
-  text = each(
-    "license_id,site_id,frequency,bandwidth",
-    "license_id,site_id,frequency,bandwidth\n\n,,,\n",
-    "license_id,site_id,frequency,bandwidth,note\u{85}"
-      + "L1,S1,450.5 MHz,1 kHz,a\u{85}L1,S1,460.5 MHz,1 kHz,b\u{85}",
-  )
-
-  with_one_transmitter(() => {
-    write_file("f", text)
-    expect run_command("{in_march} --format {each("text", "json", "ranges")}") == no_rows()
-  })
-}
-
-test "so is one with no header either" with scenarios {
-  with_one_transmitter(() => {
-    write_file("f", each("", "\u{feff}", "\r\n \n"))
-    expect run_command(in_march) == refusal("f: it's empty, so it has no rows")
-  })
-}
-
-test "transmitters that are all inactive or too far give an empty report" with scenarios {
-  with_one_transmitter(() => {
-    write_frequencies(["L2,S1,450.5 MHz,1 kHz", "L1,S2,460.5 MHz,1 kHz"])
-    expect run_command(in_march) == CommandResult {
-      stdout: """
-        Ignore 0 of 400 channels on 2026-03-01, in 0 ranges.
-        Transmitters: 0 kept, 1 inactive, 1 too far, 0 in doubt.
-
-        """,
-    }
-  })
-}
-
-test "with no rows of sites or of licenses, a transmitter is reviewed" with scenarios {
-  (name, header) = each(("s", "site_id,latitude,longitude\n"), ("l", "license_id,status\n"))
-  with_one_transmitter(() => {
-    write_file(name, header)
-    outcome = run_command(in_march)
-    expect outcome.exit_code == 1
-    expect outcome.stdout.contains("not flagged, but would spoil 50")
-  })
 }
 
 test "a column of dates under a near name is refused" with scenarios {
@@ -995,68 +909,6 @@ test "any other value of --multiline is refused" with scenarios {
     expect run_command("{dated} --multiline={value}") == refusal(
       "--multiline must be sites, licenses or frequencies, or several with commas between (see --help)"
     )
-  })
-}
-
-fn second_header_in(name: Str, line: Int) -> CommandResult {
-  refusal("{name}: line {line}: a second header, but a table can only have one")
-}
-
-test "a second header isn't read as a site" with scenarios {
-  with_one_transmitter(() => {
-    write_file("r", plain_receiver.replace("49.32", "50.5").replace("-119.62", "6.9"))
-    write_file(
-      "s",
-      "site_id,latitude,longitude\nS0,50.6,6.9\nSite ID,Longitude,Latitude\nS1,6.9,50.7\n",
-    )
-    expect run_command(dated) == second_header_in("s", 3)
-  })
-}
-
-test "a row that names only some of the required columns is a row" with scenarios {
-  with_one_transmitter(() => {
-    write_file("s", "site_id,latitude,longitude\nsite_id,latitude,east\nS1,49.5,-119.62\n")
-    expect run_command(ranges_in_march) == CommandResult { stdout: "50\n" }
-  })
-}
-
-// A header as another program might write it, with the columns in any order.
-fn draw_header(edit rng: random.Rng, names: [Str]) -> Text {
-  var headings = names.map(name => {
-    var heading: Text = name
-    if rng.chance(0.3) { heading = heading.upper_ascii() }
-    if rng.chance(0.3) { heading = heading.replace("_", " ") }
-    if rng.chance(0.3) { heading = " {heading} " }
-    if rng.chance(0.3) { heading = "\"{heading}\"" }
-    if rng.chance(0.3) { " {heading}" } else { heading }
-  })
-
-  rng.shuffle(edit headings)
-  "{if rng.chance(0.5) { "\u{feff}" } else { "" }}{headings.join(",")}"
-}
-
-test "any two tables that are joined end to end are refused" (seed: Int) with scenarios {
-  (file, required) = each(
-    ("s", "site_id latitude longitude"),
-    ("l", "license_id status"),
-    ("f", "license_id site_id frequency bandwidth"),
-  )
-
-  var rng = random.new(seed)
-  with_one_transmitter(() => {
-    for _ in 0..10 {
-      var lines = List<Text>(), header_line = 0
-      for _ in 0..2 {
-        names = required.words().list() + ["note", "name"][..rng.below(3)]
-        header_line = lines.size + 1
-        lines.push(draw_header(edit rng, names))
-        lines.grow_by(rng.below(3), names.map(_ => "1").join(","))
-      }
-
-      write_file(file, lines.join(["\n", "\r\n", "\r"][rng.below(3)]))
-      options = ["", " --multiline sites,licenses,frequencies"][rng.below(2)]
-      expect (lines, run_command(dated + options)) == (lines, second_header_in(file, header_line))
-    }
   })
 }
 

@@ -15,6 +15,30 @@ pub const example = Files {
   frequencies: example_frequencies,
 }
 
+// Channel n is from 400 + n to 401 + n MHz.
+pub const plain_receiver = `
+  {"latitude": 49.32, "longitude": -119.62, "radius_km": 100, "band_start": "400 MHz",
+  "sample_rate": "800 MHz", "channels": 400, "harmonics": 1}
+  `
+
+// The transmitter spoils channel 50. S2 is too far, and L2 is inactive.
+pub const one_transmitter = Files {
+  receiver: plain_receiver,
+  sites: "site_id,latitude,longitude\nS1,49.5,-119.62\nS2,55,-119.62\n",
+  licenses: "license_id,status\nL1,active\nL2,canceled\n",
+  frequencies: frequency_table(["L1,S1,450.5 MHz,1 kHz"]),
+}
+
+// Replaces the table that has this name on the command line.
+pub fn Files.with_table(self, name: Str, text: Str) -> Files {
+  match name {
+    "s" => Files { ..self, sites: text }
+    "l" => Files { ..self, licenses: text }
+    "f" => Files { ..self, frequencies: text }
+    else => panic("only a table is replaced")
+  }
+}
+
 pub fn frequency_table(rows: [Str]) -> Text {
   "license_id,site_id,frequency,bandwidth\n" + rows.join("\n")
 }

@@ -1,7 +1,7 @@
 // What a report says in each format, and the exit code that goes with it.
 import server/scenarios { CommandResult, start_command }
-import ../main { dated, run_on, with_files }
-import ./files { Files, example, example_report, frequency_table }
+import ../main { dated, in_march, run_on, with_files }
+import ./files { Files, example, example_report, frequency_table, one_transmitter }
 
 test "the example gives the report in example/report.txt" with scenarios {
   expect run_on(example, dated) == CommandResult { stdout: example_report }
@@ -58,6 +58,17 @@ test "sources come by harmonic, then direct before folded, then by distance" wit
       9 folded: line 3, 390.5 MHz, license L2 (Ridge Taxis), site S1 (Pine Ridge), 20.0 km
       and 1 more
     """)
+}
+
+test "transmitters that are all inactive or too far give an empty report" with scenarios {
+  frequencies = frequency_table(["L2,S1,450.5 MHz,1 kHz", "L1,S2,460.5 MHz,1 kHz"])
+  expect run_on(Files { ..one_transmitter, frequencies }, in_march) == CommandResult {
+    stdout: """
+      Ignore 0 of 400 channels on 2026-03-01, in 0 ranges.
+      Transmitters: 0 kept, 1 inactive, 1 too far, 0 in doubt.
+
+      """,
+  }
 }
 
 test "damaged rows are reviewed, the rest are used, and the exit code says so" with scenarios {
