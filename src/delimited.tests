@@ -12,7 +12,7 @@ fn rows(text: Str, is_multiline: Bool = false) -> List<Text> {
   found
 }
 
-fn line_break_on(line: Int) -> Text {
+pub fn line_break_on(line: Int) -> Text {
   "line {line}: a quoted cell holds a line break. If no quote is a stray one, "
     + "name this table in --multiline"
 }
