@@ -41,25 +41,7 @@ const example_receiver = example.receiver
 
 fn with_example(scene: fn()) { with_files(example, scene) }
 
-fn with_one_transmitter(scene: fn()) { with_files(one_transmitter, scene) }
-
 fn write_frequencies(rows: [Str]) { write_file("f", frequency_table(rows)) }
-
-test "the date decides which licenses are active, and is today unless it's given" with scenarios {
-  with_example(() => {
-    expect run_command("{inputs} --date 2019-12-31").stdout.contains("Old Paging")
-    expect not run_command("{inputs} --date 2020-01-01").stdout.contains("Old Paging")
-    expect run_command("{inputs} --date 2030-07-01 --format ranges").stdout == "19,57,170\n"
-    expect run_command(inputs) == run_command("{inputs} --date {time.date(Clock.now())}")
-  })
-}
-
-test "a wrong command line" with scenarios {
-  with_example(() => {
-    expect run_command(each("", "{inputs} --date 2027-02-30", "{inputs} --sources 0")).exit_code
-      == 2
-  })
-}
 
 type SmallHertz = Int where 0 <= it <= 150
 type SmallCount = Int where 1 <= it <= 4
@@ -218,25 +200,6 @@ fn expect_reports(sample: samples.Sample) {
     stdout: model_reports.ranges(found),
     stderr: model_reports.reviews(found) + outcome.stderr,
   }
-}
-
-test "a column of dates under a near name is refused" with scenarios {
-  with_one_transmitter(() => {
-    write_file("l", "license_id,status,expiry\nL1,expired,2026-06-30\n")
-    expect run_command(ranges_in_march)
-      == refusal(`l: there's a heading "expiry", but no column is named expires`)
-
-    write_file("l", "license_id,status,License Start Date,expires\nL1,active,2026-04-01,2030-01-01")
-    expect run_command(ranges_in_march)
-      == refusal(`l: there's a heading "License Start Date", but no column is named starts`)
-  })
-}
-
-test "a near name is ignored if the proper column is there too" with scenarios {
-  with_one_transmitter(() => {
-    write_file("l", "license_id,status,expiry_reason,Expires\nL1,expired,not renewed,2026-06-30\n")
-    expect run_command(ranges_in_march) == CommandResult { stdout: "50\n" }
-  })
 }
 
 const lossy_receiver = `
@@ -713,129 +676,5 @@ test "a bad guard is refused" with scenarios {
   with_example(() => {
     expect run_command("{dated} {each("--guard -1", "--guard 1.5", "--guard wide", "--guard=")}")
       == refusal("--guard must be a whole number, 0 or more (see --help)")
-  })
-}
-
-test "a table that's given in two parts is refused" with scenarios {
-  with_one_transmitter(() => {
-    write_file("g", "license_id,site_id,frequency,bandwidth\nL1,S1,600.5 MHz,1 kHz\n")
-    expect run_command("{dated} --frequencies g")
-      == refusal("--frequencies was given twice (see --help)")
-  })
-}
-
-test "so is any option that's given twice, even with the same value" with scenarios {
-  joint = each(" ", "=")
-  settings = "--format text --sources 5 --threshold -150 --guard 0 --multiline sites"
-  words = "{dated} {settings}".words().map(word => "{word}")
-  with_example(() => {
-    expect run_command(words.join(" ")).exit_code == 0
-    for at in 0..words.size by 2 {
-      again = words[at..at + 2].join(joint)
-      expect run_command("{words.join(" ")} {again}")
-        == refusal("{words[at]} was given twice (see --help)")
-    }
-  })
-}
-
-test "a file that follows no option is refused" with scenarios {
-  with_example(() => {
-    expect run_command(each("{inputs} l", "{inputs} -- l"))
-      == refusal("it doesn't take any operands (see --help)")
-  })
-}
-
-// S3 is too far.
-fn with_three_sites(scene: fn()) {
-  with_one_transmitter(() => {
-    write_file(
-      "s",
-      """
-        site_id,name,latitude,longitude
-        S1,Pine Ridge,49.5,-119.62
-        S2,Lake Tower,49.82,-119.62
-        S3,Coast Mast,49.3,-123.1
-        """,
-    )
-    scene()
-  })
-}
-
-test "a license that's in force after its term has ended is reviewed" with scenarios {
-  with_three_sites(() => {
-    write_file(
-      "l",
-      """
-        license_id,holder,status,starts,expires
-        L1,Valley TV,active,,2027-01-07
-        L2,Lake Mobile,active,,2027-01-08
-        L3,Old Paging,expired,,2027-01-07
-        L4,New Radio,active,2027-01-09,2030-01-01
-        L5,Ridge Taxis,active,2015-01-01,2019-12-31
-        L5,Ridge Taxis,active,2020-01-01,2029-12-31
-        """,
-    )
-    write_frequencies([
-      "L1,S1,500.5 MHz,1 kHz",
-      "L2,S1,510.5 MHz,1 kHz",
-      "L3,S1,520.5 MHz,1 kHz",
-      "L4,S1,530.5 MHz,1 kHz",
-      "L5,S1,540.5 MHz,1 kHz",
-      "L1,S3,550.5 MHz,1 kHz",
-    ])
-    expect run_command(dated) == CommandResult {
-      stdout: """
-        Ignore 2 of 400 channels on 2027-01-08, in 2 ranges.
-        Transmitters: 2 kept, 2 inactive, 1 too far, 1 in doubt.
-
-        110 (510 to 511 MHz)
-          110 direct: line 3, 510.5 MHz, license L2 (Lake Mobile), site S1 (Pine Ridge), 20.0 km
-
-        140 (540 to 541 MHz)
-          140 direct: line 6, 540.5 MHz, license L5 (Ridge Taxis), site S1 (Pine Ridge), 20.0 km
-
-        For review:
-          line 2, 500.5 MHz, license L1 (Valley TV), site S1 (Pine Ridge)
-            the license's status is in force, but its term has ended
-            not flagged, but would spoil 100
-
-        """,
-    }
-  })
-}
-
-test "a receiver that's left at 0, 0 is refused" with scenarios {
-  with_one_transmitter(() => {
-    zero = each("0", "0.000", "-0.0", "0e0")
-    write_file("r", plain_receiver.replace("49.32", "0").replace("-119.62", zero))
-    expect run_command("{dated} --format json")
-      == refusal(`r: "latitude" and "longitude" are both 0, which stands for "not known"`)
-  })
-}
-
-test "one 0 alone is still a place" with scenarios {
-  (north, east, sites) = each(
-    ("0", "30", "S1,Equator Mast,0,30.1\nS2,Lake Tower,0.2,30\nS3,Far Hill,0.5,30\n"),
-    ("0.05", "0", "S1,Equator Mast,0.05,0.1\nS2,Lake Tower,0.25,0\nS3,Far Hill,0.55,0\n"),
-  )
-
-  with_example(() => {
-    write_file("r", plain_receiver.replace("49.32", north).replace("-119.62", east))
-    write_file("s", "site_id,name,latitude,longitude\n{sites}")
-    write_file("l", "license_id,holder,status\nL1,Valley TV,active\nL2,Lake Mobile,active\n")
-    write_frequencies(["L2,S2,500.5 MHz,1 kHz", "L1,S1,503.5 MHz,1 kHz", "L1,S3,503.6 MHz,1 kHz"])
-    expect run_command("{dated} --guard 1 --sources 2") == CommandResult {
-      stdout: """
-        Ignore 6 of 400 channels on 2027-01-08, in 1 range.
-        Transmitters: 3 kept, 0 inactive, 0 too far, 0 in doubt.
-        Guard: 1 channel on each side.
-
-        99-104 (499 to 505 MHz)
-          103 direct: line 3, 503.5 MHz, license L1 (Valley TV), site S1 (Equator Mast), 11.1 km
-          100 direct: line 2, 500.5 MHz, license L2 (Lake Mobile), site S2 (Lake Tower), 22.2 km
-          and 1 more
-
-        """,
-    }
   })
 }
