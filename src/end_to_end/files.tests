@@ -42,3 +42,7 @@ pub fn Files.with_table(self, name: Str, text: Str) -> Files {
 pub fn frequency_table(rows: [Str]) -> Text {
   "license_id,site_id,frequency,bandwidth\n" + rows.join("\n")
 }
+
+pub fn power_table(rows: [Str]) -> Text {
+  "license_id,site_id,frequency,bandwidth,power\n" + rows.join("\n")
+}
