@@ -29,6 +29,14 @@ pub const one_transmitter = Files {
   frequencies: frequency_table(["L1,S1,450.5 MHz,1 kHz"]),
 }
 
+// A report on these has names in it. There are no rows of frequencies, so a test gives its own.
+pub const pine_ridge = Files {
+  receiver: plain_receiver,
+  sites: "site_id,name,latitude,longitude\nS1,Pine Ridge,49.5,-119.62\n",
+  licenses: "license_id,holder,status\nL1,Valley TV,active\n",
+  frequencies: "",
+}
+
 // Replaces the table that has this name on the command line.
 pub fn Files.with_table(self, name: Str, text: Str) -> Files {
   match name {

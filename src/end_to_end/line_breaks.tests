@@ -2,7 +2,7 @@
 import server/scenarios { CommandResult }
 import ../delimited { line_break_on }
 import ../main { dated, ranges_in_march, refusal, run_on }
-import ./files { Files, example, one_transmitter }
+import ./files { Files, example, one_transmitter, pine_ridge }
 
 fn line_break_in(name: Str, line: Int) -> CommandResult { refusal("{name}: {line_break_on(line)}") }
 
@@ -75,4 +75,20 @@ test "a CR alone in an ordinary note doesn't divide its row" with scenarios {
     + "L1,S1,450.5 MHz,1 kHz,old\rmast\nL1,S1,460.5 MHz,1 kHz,x\n"
   expect run_on(Files { ..one_transmitter, frequencies }, ranges_in_march)
     == CommandResult { stdout: "50,60\n" }
+}
+
+test "a CR alone ends every line, even a blank one, if it ends the header" with scenarios {
+  frequencies = "license_id,site_id,frequency,bandwidth,note\r\r,,,,\r"
+    + "L1,S1,500.5 MHz,1 kHz,24\" dish\rL1,S1,501.5 MHz,1 kHz,\"north, upper\"\r"
+  expect run_on(Files { ..pine_ridge, frequencies }, dated) == CommandResult {
+    stdout: """
+      Ignore 2 of 400 channels on 2027-01-08, in 1 range.
+      Transmitters: 2 kept, 0 inactive, 0 too far, 0 in doubt.
+
+      100-101 (500 to 502 MHz)
+        100 direct: line 4, 500.5 MHz, license L1 (Valley TV), site S1 (Pine Ridge), 20.0 km
+        101 direct: line 5, 501.5 MHz, license L1 (Valley TV), site S1 (Pine Ridge), 20.0 km
+
+      """,
+  }
 }

@@ -1,7 +1,7 @@
 // Where the telescope and the sites are.
 import server/scenarios { CommandResult }
 import ../main { dated, refusal, run_on }
-import ./files { Files, frequency_table, one_transmitter, plain_receiver }
+import ./files { Files, frequency_table, one_transmitter, pine_ridge, plain_receiver }
 
 test "a receiver that's left at 0, 0 is refused" with scenarios {
   zero = each("0", "0.000", "-0.0", "0e0")
@@ -40,4 +40,31 @@ test "a place with just one coordinate of 0 is known" with scenarios {
 
       """,
   }
+}
+
+test "a site exactly at the radius is kept, and one a meter past it is too far" with scenarios {
+  expected = `
+    {"date":"2027-01-08","channel_count":400,"flagged_count":2,"transmitters":{"kept":2,
+    "inactive":0,"too_far":1,"in_doubt":0},"ranges":[{"channels":{"first":100,"last":101},
+    "low_hz":500000000,"high_hz":502000000,"source_count":2,"sources":[{"channels":{"first":100,
+    "last":100},"harmonic":1,"folded":false,"transmitter":{"line":2,"license_id":"L1",
+    "holder":"Valley TV","site_id":"S1","site_name":"Pine Ridge","frequency_hz":500500000,
+    "bandwidth_hz":1000,"distance_m":20015}}]}],"review":[{"transmitter":{"line":4,
+    "license_id":"L1","holder":"Valley TV","site_id":"S1","site_name":"Pine Ridge",
+    "frequency_hz":501500000,"distance_m":20015},"reasons":["no bandwidth is given"],"flagged":true,
+    "channels":[{"first":101,"last":101}]}]}
+    `
+  given = Files {
+    ..pine_ridge,
+    receiver: plain_receiver.replace(`"radius_km": 100`, `"radius_km": 20.015`),
+    sites: pine_ridge.sites + "S2,Next Field,49.50001,-119.62\n",
+    frequencies: frequency_table([
+      "L1,S1,500.5 MHz,1 kHz",
+      "L1,S2,600.5 MHz,1 kHz",
+      "L1,S1,501.5 MHz,",
+    ]),
+  }
+
+  expect run_on(given, "{dated} --format json --sources 1")
+    == CommandResult { stdout: expected.replace("\n", "") + "\n" }
 }

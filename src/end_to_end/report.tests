@@ -1,7 +1,9 @@
 // What a report says in each format, and the exit code that goes with it.
 import server/scenarios { CommandResult, start_command }
 import ../main { dated, in_march, run_on, with_files }
-import ./files { Files, example, example_report, frequency_table, one_transmitter }
+import ./files {
+  Files, example, example_report, frequency_table, one_transmitter, pine_ridge, plain_receiver,
+}
 
 test "the example gives the report in example/report.txt" with scenarios {
   expect run_on(example, dated) == CommandResult { stdout: example_report }
@@ -60,6 +62,36 @@ test "sources come by harmonic, then direct before folded, then by distance" wit
     """)
 }
 
+test "a signal that crosses an edge of the band is named as direct and as folded" with scenarios {
+  given = Files {
+    ..pine_ridge,
+    receiver: plain_receiver.replace(`"harmonics": 1`, `"harmonics": 2`),
+    frequencies: frequency_table(["L1,S1,399 MHz,6 MHz", "L1,S1,1250.5 MHz,1 kHz"]),
+  }
+
+  expect run_on(given, dated) == CommandResult {
+    stdout: """
+      Ignore 17 of 400 channels on 2027-01-08, in 4 ranges.
+      Transmitters: 2 kept, 0 inactive, 0 too far, 0 in doubt.
+
+      0-4 (400 to 405 MHz)
+        0-2 direct: line 2, 399 MHz, license L1 (Valley TV), site S1 (Pine Ridge), 20.0 km
+        0-4 folded: line 2, 399 MHz, license L1 (Valley TV), site S1 (Pine Ridge), 20.0 km
+
+      50 (450 to 451 MHz)
+        50 folded: line 3, 1250.5 MHz, license L1 (Valley TV), site S1 (Pine Ridge), 20.0 km
+
+      298-299 (698 to 700 MHz)
+        298-299 harmonic 2, folded: line 3, 1250.5 MHz, license L1 (Valley TV), site S1 (Pine Ridge), 20.0 km
+
+      391-399 (791 to 800 MHz)
+        391-399 harmonic 2: line 2, 399 MHz, license L1 (Valley TV), site S1 (Pine Ridge), 20.0 km
+        395-399 harmonic 2, folded: line 2, 399 MHz, license L1 (Valley TV), site S1 (Pine Ridge), 20.0 km
+
+      """,
+  }
+}
+
 test "transmitters that are all inactive or too far give an empty report" with scenarios {
   frequencies = frequency_table(["L2,S1,450.5 MHz,1 kHz", "L1,S2,460.5 MHz,1 kHz"])
   expect run_on(Files { ..one_transmitter, frequencies }, in_march) == CommandResult {
@@ -96,6 +128,61 @@ test "damaged rows are reviewed, the rest are used, and the exit code says so" w
 
       """,
     stderr: "flagger: 2 transmitters have damaged entries: see the list for review\n",
+  }
+}
+
+test "an entry for review says what's wrong with its site or its signal" with scenarios {
+  given = Files {
+    ..pine_ridge,
+    sites: """
+      site_id,name,latitude,longitude
+      S1,Pine Ridge,49.5,-119.62
+      S2,Depot,0,0
+      S3,Van,49.4,-119.62
+      S3,Van,49.41,-119.62
+      S4,Quarry,-119.62,49.5
+      """,
+    frequencies: frequency_table([
+      "L1,S2,500.5 MHz,1 kHz",
+      "L1,S3,510.5 MHz,1 kHz",
+      "L1,S4,520.5 MHz,1 kHz",
+      "L1,S1,530.0000005 MHz,1 kHz",
+      "L1,S1,0 MHz,1 kHz",
+      "L1,S1,540.5 MHz,2 GHz",
+    ]),
+  }
+
+  expect run_on(given, dated) == CommandResult {
+    exit_code: 1,
+    stdout: """
+      Ignore 1 of 400 channels on 2027-01-08, in 1 range.
+      Transmitters: 1 kept, 0 inactive, 0 too far, 5 in doubt.
+
+      140 (540 to 541 MHz)
+        140 direct: line 7, 540.5 MHz, license L1 (Valley TV), site S1 (Pine Ridge), 20.0 km
+
+      For review:
+        line 2, 500.5 MHz, license L1 (Valley TV), site S2 (Depot)
+          the site's coordinates are 0, 0
+          not flagged, but would spoil 100
+        line 3, 510.5 MHz, license L1 (Valley TV), site S3 (Van)
+          the site is listed again, with another location
+          not flagged, but would spoil 110
+        line 4, 520.5 MHz, license L1 (Valley TV), site S4 (Quarry)
+          the site's coordinates "-119.62", "49.5" aren't valid degrees
+          not flagged, but would spoil 120
+        line 5, license L1 (Valley TV), site S1 (Pine Ridge)
+          the frequency "530.0000005 MHz" isn't a whole number of hertz
+          not flagged
+        line 6, license L1 (Valley TV), site S1 (Pine Ridge)
+          the frequency is 0
+          not flagged
+        line 7, 540.5 MHz, license L1 (Valley TV), site S1 (Pine Ridge)
+          the bandwidth reaches below 0 Hz
+          only its carrier is flagged, and spoils 140
+
+      """,
+    stderr: "flagger: 4 transmitters have damaged entries: see the list for review\n",
   }
 }
 

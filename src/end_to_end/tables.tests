@@ -2,7 +2,22 @@
 import random
 import server/scenarios { CommandResult, run_command, write_file }
 import ../main { dated, in_march, no_rows, ranges_in_march, refusal, run_on, with_files }
-import ./files { Files, example, one_transmitter, plain_receiver }
+import ./files {
+  Files, example, frequency_table, one_transmitter, pine_ridge, plain_receiver, power_table,
+}
+
+test "each table has its own separator, headings, line endings and units" with scenarios {
+  given = Files {
+    receiver: plain_receiver,
+    sites: "longitude\tlatitude\tsite_id\n-119.62\t49.5\tS1\n",
+    licenses: "status|license_id\nCurrent| L1 \n",
+    frequencies: "\u{feff}License ID;Site ID;Frequency;Frequency Unit;Bandwidth;Bandwidth Unit\r\n"
+      + "L1;S1;450;MHz;0;Hz\r\nL1;S1;460000001;Hz;0;Hz\r\nL1;S1;0.470000001;GHz;1;Hz\r\n"
+      + "L1;S1;480500 kHz;KHZ;999.998;kHz\r\n",
+  }
+
+  expect run_on(given, "{dated} --format ranges") == CommandResult { stdout: "49-50,60,69-70,80\n" }
+}
 
 test "a file that can't be used is named, and nothing is printed" with scenarios {
   expect run_on(example, dated.replace("sites s", "sites x"))
@@ -57,6 +72,12 @@ test "with no rows of sites or of licenses, a transmitter is reviewed" with scen
   expect outcome.stdout.contains("not flagged, but would spoil 50")
 }
 
+test "a row with too few cells is refused" with scenarios {
+  frequencies = frequency_table(["L1,S1,500.5 MHz,1 kHz", "L1,S1,600.5 MHz"])
+  expect run_on(Files { ..pine_ridge, frequencies }, dated)
+    == refusal("f: line 3: 3 cells, but the header has 4")
+}
+
 fn second_header_in(name: Str, line: Int) -> CommandResult {
   refusal("{name}: line {line}: a second header, but a table can only have one")
 }
@@ -69,6 +90,16 @@ test "a second header isn't read as a site" with scenarios {
   }
 
   expect run_on(given, dated) == second_header_in("s", 3)
+}
+
+test "a second header is found behind a byte-order mark and quotes" with scenarios {
+  frequencies = power_table([
+    "L1,S1,500.5 MHz,1 kHz,5 W",
+    "\u{feff}\"Power\",bandwidth,frequency,site_id,license_id",
+    "5 W,1 kHz,600.5 MHz,S1,L1",
+  ])
+  expect run_on(Files { ..pine_ridge, frequencies }, "{dated} --threshold -150")
+    == second_header_in("f", 3)
 }
 
 test "a row that names only some of the required columns isn't a second header" with scenarios {
