@@ -17,7 +17,9 @@ pub fn line_break_on(line: Int) -> Text {
     + "name this table in --multiline"
 }
 
-test "any of the usual separators" {
+// Separators, columns and rows.
+
+test "a table may have any of the usual separators" {
   text = "site_id,name\n1,Hill\n".replace(",", each(",", ";", "\t", "|"))
   expect rows(text) == ["2:1:Hill"]
 }
@@ -27,7 +29,7 @@ test "punctuation in cells or other headings doesn't change the separator" {
   expect rows("\u{feff}\"Site ID\";a,b,c\n1;a,b,c\n") == ["2:1:"]
 }
 
-test "nor does it in a heading of several lines, before the key" {
+test "punctuation in a heading of several lines doesn't change the separator" {
   text = "a,b,c,d,\"|\n|\n\",site_id,e\nx,x,x,\"| \t;\"\";a\",\"aa\",1,x\n"
   expect rows(text) fails Unusable { message: line_break_on(1) }
   expect rows(text, is_multiline: true) == ["4:1:"]
@@ -38,15 +40,7 @@ test "columns are found in any order and case, and others are ignored" {
   expect rows("site_id,x\n1,y\n") == ["2:1:"]
 }
 
-test "lines that end in CR are rows, even after a blank line that doesn't" {
-  expect rows("\nsite_id,x\r1,\r2,\r") == ["3:1:", "4:2:"]
-}
-
-test "a CR inside quotes counts as a line, if lines end that way" {
-  expect rows("site_id,x\r1,\"a\rb\"\r2,\r", is_multiline: true) == ["2:1:", "4:2:"]
-}
-
-test "quotes and blank rows" {
+test "stray quotes within a line are kept, and blank rows are skipped" {
   expect rows("site_id,name\n\n,\n1, \"Hill, north\"\n2,12\" dish\n3,\"Big\" Hill")
     == ["4:1:Hill, north", "5:2:12\" dish", "6:3:\"Big\" Hill"]
 }
@@ -66,7 +60,9 @@ test "a table whose cells can't be told apart is refused" {
   expect rows("site_id,name\n1,\"a\n2,b\n") fails Unusable { .. }
 }
 
-test "stray quotes can't hide rows inside a cell" {
+// A line break between quotes.
+
+test "a line break between quotes is refused in a row, with any line ending" {
   text = each(
     "site_id,name\n1,\"\n2,\"\n",
     "site_id,name\n1,\"Big Hill\n\n2,b\n3,dish 12\"\n",
@@ -79,75 +75,28 @@ test "stray quotes can't hide rows inside a cell" {
   expect rows(written) fails Unusable { message: line_break_on(2) }
 }
 
-test "nor inside a heading" {
-  expect rows("site_id,\"notes\n1,dish 12\"\n") fails Unusable { message: line_break_on(1) }
-}
-
-test "nor when their lines have other quotes or separators" {
+test "a line break between quotes is refused beside other quotes, separators or a CR" {
   text = each(
     "site_id,a,b,c\n1,\",\",\"\n2,\",\",\"\n",
     "site_id,name\n1,\"Big, old\n2,b\n3,dish 12\"\n",
     "site_id,name\n1,\"\n2,b\n3,dish, 12\"\n",
     "site_id,name\n2,\"Lake\nby the road, left, up\"\n",
+    "site_id,a,b,c\n1,\",old\rmast,x\n2,\",a,b\n",
   )
 
   expect rows(text) fails Unusable { message: line_break_on(2) }
 }
 
-test "a heading can't hide rows by changing the table's width" {
+test "a line break between quotes is refused in a heading, whatever rows follow" {
   text = each(
+    "site_id,\"notes\n1,dish 12\"\n",
     "site_id,\"a,b\n1,,\n2,,12\"\n",
     "site_id,a,\"b\n1,,\n2,12\",\n,,\n",
     "site_id,a,\"b\n1,12\",\n2,,\"\n3,12\",\n",
+    "site_id,a,\"b\n1\",,\n2,,\r3,,\n",
   )
 
   expect rows(text) fails Unusable { message: line_break_on(1) }
-}
-
-test "stray quotes can't make one row of two that a CR alone divides" {
-  text = each(
-    "x,site_id,y\n\",1,\"\r\",2,\n",
-    "x,y,site_id,z\n\",,1,\"\r\",old\rmast,2,\n",
-    "site_id,x,y\n1,\"a\nb\",\r\"2,x,y\"\n",
-    "site_id,x,y\n1,,\"\r2,old\rmast,\"\n",
-  )
-
-  written = text.replace(",", each(",", "\t")).replace("\n", each("\n", "\r\n"))
-  expect rows(written) fails Unusable { .. }
-  expect rows(written, is_multiline: true) fails Unusable {
-    message: "line 2: a CR alone divides what look like two rows",
-  }
-}
-
-test "nor of the header and a row" {
-  expect rows("\nsite_id,\"a\nb\",\r\"1,x,y\"\n2,x,y\n", is_multiline: true) fails Unusable {
-    message: "line 2: a CR alone divides what look like two rows",
-  }
-}
-
-test "nor can a heading hide a row above two such rows" {
-  expect rows("site_id,a,\"b\n1\",,\n2,,\r3,,\n") fails Unusable { message: line_break_on(1) }
-}
-
-test "a CR in a note doesn't let stray quotes hide the note's line" {
-  expect rows("site_id,a,b,c\n1,\",old\rmast,x\n2,\",a,b\n") fails Unusable {
-    message: line_break_on(2),
-  }
-}
-
-test "a CR alone in a note is a space, unless it's between quotes" {
-  expect rows(
-    "site_id,name,x\n1,old\rmast,\"a,b,c\"\r\r\n \r \n2,\"a,\rb\rc\",\n",
-    is_multiline: true,
-  ) == ["2:1:old mast", "4:2:a,\rb\rc"]
-  expect rows("site_id,\"Power\n(kW)\",name\n1,,old\rmast\n", is_multiline: true)
-    == ["3:1:old mast"]
-  expect rows("site_id,name\n1,old\rmast\n") == ["2:1:old mast"]
-}
-
-test "a CR after a heading of several lines ends a line" {
-  expect rows("site_id,\"Power\n(kW)\"\r1,\r2,\n3,\r4,\n", is_multiline: true)
-    == ["3:1:", "4:2:", "5:3:", "6:4:"]
 }
 
 test "a cell or a heading has several lines only in a table that may" {
@@ -169,6 +118,54 @@ test "a cell or a heading has several lines only in a table that may" {
   expect rows(text) fails Unusable { message: line_break_on(line) }
   expect rows(text, is_multiline: true).join(" + ") == expected
 }
+
+// A CR alone.
+
+test "lines that end in CR are rows, even after a blank line that doesn't" {
+  expect rows("\nsite_id,x\r1,\r2,\r") == ["3:1:", "4:2:"]
+}
+
+test "a CR inside quotes counts as a line, if lines end that way" {
+  expect rows("site_id,x\r1,\"a\rb\"\r2,\r", is_multiline: true) == ["2:1:", "4:2:"]
+}
+
+test "a CR after a heading of several lines ends a line" {
+  expect rows("site_id,\"Power\n(kW)\"\r1,\r2,\n3,\r4,\n", is_multiline: true)
+    == ["3:1:", "4:2:", "5:3:", "6:4:"]
+}
+
+test "a CR alone in a note is a space, unless it's between quotes" {
+  expect rows(
+    "site_id,name,x\n1,old\rmast,\"a,b,c\"\r\r\n \r \n2,\"a,\rb\rc\",\n",
+    is_multiline: true,
+  ) == ["2:1:old mast", "4:2:a,\rb\rc"]
+  expect rows("site_id,\"Power\n(kW)\",name\n1,,old\rmast\n", is_multiline: true)
+    == ["3:1:old mast"]
+  expect rows("site_id,name\n1,old\rmast\n") == ["2:1:old mast"]
+}
+
+test "stray quotes can't make one row of two that a CR alone divides" {
+  text = each(
+    "x,site_id,y\n\",1,\"\r\",2,\n",
+    "x,y,site_id,z\n\",,1,\"\r\",old\rmast,2,\n",
+    "site_id,x,y\n1,\"a\nb\",\r\"2,x,y\"\n",
+    "site_id,x,y\n1,,\"\r2,old\rmast,\"\n",
+  )
+
+  written = text.replace(",", each(",", "\t")).replace("\n", each("\n", "\r\n"))
+  expect rows(written) fails Unusable { .. }
+  expect rows(written, is_multiline: true) fails Unusable {
+    message: "line 2: a CR alone divides what look like two rows",
+  }
+}
+
+test "stray quotes can't join the header to a row that follows a CR alone" {
+  expect rows("\nsite_id,\"a\nb\",\r\"1,x,y\"\n2,x,y\n", is_multiline: true) fails Unusable {
+    message: "line 2: a CR alone divides what look like two rows",
+  }
+}
+
+// Generated tables.
 
 // A name is made of what could confuse the guess at the separator, or the repair of quotes.
 table Piece  | written: Str {
@@ -204,7 +201,7 @@ test "a well-formed table reads back, with each row's line" (names: List<List<Pi
   }
 }
 
-test "so does one with any headings beside the key" (seed: Int) {
+test "a well-formed table reads back with any headings beside the key" (seed: Int) {
   separator = each(",", ";", "\t", "|")
   var rng = random.new(seed)
   for _ in 0..100 {
@@ -218,6 +215,46 @@ test "so does one with any headings beside the key" (seed: Int) {
     text = "{header}\n{headings.map(_ => "1").join(separator)}\n"
     expect rows(text, is_multiline: true) == ["{header.count("\n") + 2}:1:"]
   }
+}
+
+table Ending | written: Str {
+  lf         | "\n"
+  crlf       | "\r\n"
+  cr         | "\r"
+}
+
+// A line is blank, a row, or a row with a cell that runs on to the next line.
+data Line { ending: Ending, inner_ending: Ending?, is_blank: Bool }
+
+test "whatever its line endings, a table is refused or gives every row" (lines: List<Line>) {
+  var text: Text = each("", "\u{feff}")
+  var expected = List<Text>(), endings = Set<Ending>(), number = 1, has_header = false
+  for line in lines {
+    if not line.is_blank {
+      if has_header { expected.push("{number}:S{number}:") }
+      text.add(if has_header { "S{number}," } else { "site_id," })
+      if has_header and line.inner_ending is some(inner) {
+        text.add("\"a{inner.written}b\"")
+        endings.add(inner)
+        number += 1
+      }
+
+      has_header = true
+    }
+
+    text.add(line.ending.written)
+    endings.add(line.ending)
+    number += 1
+  }
+
+  found = rows(text, is_multiline: true) catch _ {
+    expect not has_header or endings.size > 1
+    return
+  }
+
+  // Editors disagree on how to number the lines of a file with mixed endings.
+  expect found.map(without_line) == expected.map(without_line)
+  if endings.size == 1 { expect found == expected }
 }
 
 const plain_cells: [Str; 5] = ["Hill", "", "12\"", "\"Hill, north\"", "\"Big\" Hill"]
@@ -279,46 +316,6 @@ test "whatever is on its lines, a table is refused or gives each that isn't blan
     found = rows(text) catch _ { continue }
     expect (text, found.map(row => "{row.cut(':').0}")) == (text, expected)
   }
-}
-
-table Ending | written: Str {
-  lf         | "\n"
-  crlf       | "\r\n"
-  cr         | "\r"
-}
-
-// A line is blank, a row, or a row with a cell that runs on to the next line.
-data Line { ending: Ending, inner_ending: Ending?, is_blank: Bool }
-
-test "whatever its line endings, a table is refused or gives every row" (lines: List<Line>) {
-  var text: Text = each("", "\u{feff}")
-  var expected = List<Text>(), endings = Set<Ending>(), number = 1, has_header = false
-  for line in lines {
-    if not line.is_blank {
-      if has_header { expected.push("{number}:S{number}:") }
-      text.add(if has_header { "S{number}," } else { "site_id," })
-      if has_header and line.inner_ending is some(inner) {
-        text.add("\"a{inner.written}b\"")
-        endings.add(inner)
-        number += 1
-      }
-
-      has_header = true
-    }
-
-    text.add(line.ending.written)
-    endings.add(line.ending)
-    number += 1
-  }
-
-  found = rows(text, is_multiline: true) catch _ {
-    expect not has_header or endings.size > 1
-    return
-  }
-
-  // Editors disagree on how to number the lines of a file with mixed endings.
-  expect found.map(without_line) == expected.map(without_line)
-  if endings.size == 1 { expect found == expected }
 }
 
 // Every row is meant as one line, with its id in any column. A CR alone may end any of the lines,
