@@ -1,4 +1,4 @@
-import random
+import random { Rng }
 
 fn rows(text: Str, is_multiline: Bool = false) -> List<Text> {
   var found = List<Text>()
@@ -20,7 +20,7 @@ pub fn line_break_on(line: Int) -> Text {
 // Separators, columns and rows.
 
 test "a table may have any of the usual separators" {
-  text = "site_id,name\n1,Hill\n".replace(",", each(",", ";", "\t", "|"))
+  text = "site_id,name\n1,Hill\n".replace(",", each(separators))
   expect rows(text) == ["2:1:Hill"]
 }
 
@@ -167,6 +167,13 @@ test "stray quotes can't join the header to a row that follows a CR alone" {
 
 // Generated tables.
 
+const separators: [Str; 4] = [",", ";", "\t", "|"]
+
+fn pick<T: Copy>(edit rng: Rng, choices: [T]) -> T { choices[rng.below(choices.size)] }
+
+fn line_of(row: Text) -> Text { row.cut(':').0 }
+fn without_line(row: Text) -> Text { row.cut(':').1 else panic("a row has a line") }
+
 // A name is made of what could confuse the guess at the separator, or the repair of quotes.
 table Piece  | written: Str {
   word       | "Hill"
@@ -180,7 +187,7 @@ table Piece  | written: Str {
 }
 
 test "a well-formed table reads back, with each row's line" (names: List<List<Piece>>) {
-  separator = each(",", ";", "\t", "|")
+  separator = each(separators)
   ending = each("\n", "\r\n", "\r")
   var text = "site_id{separator}name{ending}", expected = List<Text>()
   var first_with_break: Int? = none
@@ -202,11 +209,11 @@ test "a well-formed table reads back, with each row's line" (names: List<List<Pi
 }
 
 test "a well-formed table reads back with any headings beside the key" (seed: Int) {
-  separator = each(",", ";", "\t", "|")
+  separator = each(separators)
   var rng = random.new(seed)
   for _ in 0..100 {
     var headings = List.filled_by(rng.between(1, 3), _ => {
-      pieces = List.filled_by(rng.below(7), _ => Piece.all[rng.below(Piece.all.size)].written)
+      pieces = List.filled_by(rng.below(7), _ => pick(edit rng, Piece.all).written)
       "\"{pieces.join("").replace(`"`, `""`)}\""
     })
 
@@ -257,102 +264,116 @@ test "whatever its line endings, a table is refused or gives every row" (lines: 
   if endings.size == 1 { expect found == expected }
 }
 
+// Generated tables with stray quotes.
+
+// Each line of `text` is meant as one row. A sound table has nothing that it could be refused for.
+data Drawn { text: Text = "", expected: List<Text> = [], is_sound: Bool = true }
+
+// `compared` gives the part of a row that's in `expected`.
+fn expect_refused_or_whole(seed: Int, draw: fn(edit Rng) -> Drawn, compared: fn(Text) -> Text) {
+  var rng = random.new(seed)
+  for _ in 0..300 {
+    drawn = draw(edit rng)
+    found = rows(drawn.text) catch _ {
+      expect (drawn.text, drawn.is_sound) == (drawn.text, false)
+      continue
+    }
+
+    expect (drawn.text, found.map(compared)) == (drawn.text, drawn.expected)
+  }
+}
+
 const plain_cells: [Str; 5] = ["Hill", "", "12\"", "\"Hill, north\"", "\"Big\" Hill"]
 const unclosed_cells: [Str; 3] = ["\"", "\"Big", "\"Big, old"]
 
-// Every line is meant as one row, but its quotes may not pair up.
-test "whatever its quotes, a table is refused or gives every line" (seed: Int) {
-  var rng = random.new(seed)
-  for _ in 0..300 {
-    width = rng.between(2, 5)
-    separator = rng.choice([",", ";", "\t", "|"]) else panic("there are four")
-    ending = rng.choice(["\n", "\r\n", "\r"]) else panic("there are three")
-    var lines = List<Text>(), expected = List<Text>(), is_sound = true
-    for line in 1..=rng.between(2, 5) {
-      var cells: List<Text> = [if line == 1 { "site_id" } else { "S{line}" }]
-      for _ in 1..width {
-        is_unclosed = rng.chance(0.3)
-        cell = rng.choice(if is_unclosed { unclosed_cells[..] } else { plain_cells[..] })
-        cells.push(cell else panic("there are several"))
-        if is_unclosed { is_sound = false }
-      }
+fn Drawn.draw_cell(edit self, edit rng: Rng, chance_of_unclosed: F64) -> Text {
+  if not rng.chance(chance_of_unclosed) { return pick(edit rng, plain_cells) }
 
-      lines.push(cells.join(",").replace(",", separator))
-      if line > 1 { expected.push("{line}:S{line}:") }
-    }
+  @is_sound = false
+  pick(edit rng, unclosed_cells)
+}
 
-    text = lines.join(ending)
-    found = rows(text) catch _ {
-      expect (text, is_sound) == (text, false)
-      continue
-    }
+fn key_on(line: Int) -> Text {
+  if line == 1 { "site_id" } else { "S{line}" }
+}
 
-    expect (text, found) == (text, expected)
+// Every row is whole, but its quotes may not pair up.
+fn draw_whole_rows(edit rng: Rng) -> Drawn {
+  width = rng.between(2, 5)
+  var drawn = Drawn {}, lines = List<Text>()
+  for line in 1..=rng.between(2, 5) {
+    var cells: List<Text> = [key_on(line)]
+    for _ in 1..width { cells.push(drawn.draw_cell(edit rng, 0.3)) }
+    lines.push(cells.join(","))
+    if line > 1 { drawn.expected.push("{line}:S{line}:") }
   }
+
+  ending = pick(edit rng, Ending.all)
+  drawn.text = lines.join(ending.written).replace(",", pick(edit rng, separators))
+  drawn
+}
+
+test "whatever its quotes, a table is refused or gives every line" (seed: Int) {
+  expect_refused_or_whole(seed, draw_whole_rows, row => row)
 }
 
 // This assumes nothing about a line, which may have any cells, and too few or too many of them.
-test "whatever is on its lines, a table is refused or gives each that isn't blank" (seed: Int) {
-  var rng = random.new(seed)
-  for _ in 0..300 {
-    width = rng.between(2, 4)
-    var lines: List<Text> = ["site_id" + ",x".repeat(width - 1)], expected = List<Text>()
-    for line in 2..=rng.between(2, 5) {
-      var cells = List.filled_by(rng.between(0, width), _ => {
-        "{["", "", " ", "\"", "\"", " \"", "\"\""][rng.below(7)]}"
-      })
+fn draw_any_lines(edit rng: Rng) -> Drawn {
+  width = rng.between(2, 4)
+  var drawn = Drawn { is_sound: false }, lines: List<Text> = ["site_id" + ",x".repeat(width - 1)]
+  for line in 2..=rng.between(2, 5) {
+    var cells = List.filled_by(rng.between(0, width), _ => {
+      "{pick(edit rng, ["", "", " ", "\"", "\"", " \"", "\"\""])}"
+    })
 
-      // Quotes alone may be a blank row or not, so only an empty line is left without a word.
-      if not cells.is_empty() {
-        cells.insert(rng.between(0, cells.size), ["S", "\"S", "S\"", "\"S\"", "S\rS"][rng.below(5)])
-        expected.push("{line}")
-      }
-
-      lines.push(cells.join(","))
+    // Quotes alone may be a blank row or not, so only an empty line is left without a word.
+    if not cells.is_empty() {
+      word = pick(edit rng, ["S", "\"S", "S\"", "\"S\"", "S\rS"])
+      cells.insert(rng.between(0, cells.size), word)
+      drawn.expected.push("{line}")
     }
 
-    text =
-      lines.join(["\n", "\r\n"][rng.below(2)]).replace(",", [",", ";", "\t", "|"][rng.below(4)])
-    found = rows(text) catch _ { continue }
-    expect (text, found.map(row => "{row.cut(':').0}")) == (text, expected)
+    lines.push(cells.join(","))
   }
+
+  ending = pick(edit rng, [Ending.lf, Ending.crlf])
+  drawn.text = lines.join(ending.written).replace(",", pick(edit rng, separators))
+  drawn
 }
 
-// Every row is meant as one line, with its id in any column. A CR alone may end any of the lines,
-// and be in any of the notes unless the header ends that way.
+test "whatever is on its lines, a table is refused or gives each that isn't blank" (seed: Int) {
+  expect_refused_or_whole(seed, draw_any_lines, line_of)
+}
+
+// Every row is whole, with its id in any column. Each line has any of `endings`, and a CR alone may
+// be in any of the notes unless the header ends that way.
+fn draw_rows_with_crs(edit rng: Rng, endings: [Ending]) -> Drawn {
+  width = rng.between(2, 4)
+  id_column = rng.below(width)
+  var drawn = Drawn {}, note: Str = "old\rmast"
+  if rng.chance(0.2) { drawn.text.add("\n") }
+  for line in 1..=rng.between(2, 4) {
+    var cells = List<Text>()
+    for _ in 1..width {
+      if line > 1 and rng.chance(0.2) {
+        cells.push(note)
+      } else {
+        cells.push(drawn.draw_cell(edit rng, if line == 1 { 0.1 } else { 0.5 }))
+      }
+    }
+
+    cells.insert(id_column, key_on(line))
+    ending = pick(edit rng, endings)
+    if ending == :cr { drawn.is_sound = false }
+    if ending == :cr and line == 1 { note = "mast" }
+    drawn.text.add(cells.join(",") + ending.written)
+    if line > 1 { drawn.expected.push("S{line}:") }
+  }
+
+  drawn
+}
+
 test "with stray quotes and CRs together, a table is refused or gives every row" (seed: Int) {
   endings = each(Ending.all[..], Ending.all[..2])
-  var rng = random.new(seed)
-  for _ in 0..300 {
-    width = rng.between(2, 4)
-    id_column = rng.below(width)
-    var text: Text = if rng.chance(0.2) { "\n" } else { "" }
-    var expected = List<Text>(), is_sound = true, note: Str = "old\rmast"
-    for line in 1..=rng.between(2, 4) {
-      var cells = List<Text>()
-      for _ in 1..width {
-        is_unclosed = rng.chance(if line == 1 { 0.1 } else { 0.5 })
-        cell = rng.choice(if is_unclosed { unclosed_cells[..] } else { plain_cells[..] })
-        is_note = line > 1 and rng.chance(0.2)
-        cells.push(if is_note { note } else { cell else panic("there are several") })
-        if is_unclosed and not is_note { is_sound = false }
-      }
-
-      cells.insert(id_column, if line == 1 { "site_id" } else { "S{line}" })
-      ending = rng.choice(endings) else panic("there are several")
-      if ending == :cr { is_sound = false }
-      if ending == :cr and line == 1 { note = "mast" }
-      text.add(cells.join(",") + ending.written)
-      if line > 1 { expected.push("S{line}:") }
-    }
-
-    found = rows(text) catch _ {
-      expect (text, is_sound) == (text, false)
-      continue
-    }
-
-    expect (text, found.map(without_line)) == (text, expected)
-  }
+  expect_refused_or_whole(seed, (edit rng) => draw_rows_with_crs(edit rng, endings), without_line)
 }
-
-fn without_line(row: Text) -> Text { row.cut(':').1 else panic("a row has a line") }
