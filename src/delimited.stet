@@ -1,15 +1,12 @@
 // Reads a table whose first row names its columns. Commas, semicolons, tabs or bars divide it.
 import csv
+import ./delimited/lone_crs { LoneCrs }
 import ./input { Unusable }
 
 const line_breaks = ascii_set("\r\n")
 
 // A table's text as strict CSV, with any stray quotes and line endings repaired.
 pub type Table { text: Text, separator: csv.Separator, lone_crs: LoneCrs }
-
-// Where the file had a CR that ends no line, since the repair may have made it a space. Under a
-// line's number, each of its CRs is given as the count of the line's separators before it.
-type LoneCrs = Map<Int, List<Int>>
 
 // `key` is a column that the table has to have.
 pub fn Table.new(text: Str, key: Str) -> Table {
@@ -43,25 +40,7 @@ fn Table.has_column(self, name: Str) -> Bool {
 fn repaired(text: Str, separator: csv.Separator) -> Table {
   leniency = csv.Leniency { quotes: :allow_stray, trim_around_quotes: true, allow_lone_cr: true }
   strict = csv.repair(text, separator, leniency)
-  Table { lone_crs: find_lone_crs(text, strict, separator), text: strict, separator }
-}
-
-fn find_lone_crs(written: Str, strict: Str, separator: csv.Separator) -> LoneCrs {
-  var found = LoneCrs()
-  if written.count("\r") == written.count("\r\n") { return found }
-
-  // If the repair added lines, it took the CRs for line endings.
-  if strict.count("\n") != written.count("\n") { return found }
-
-  for index, line in written.lines() {
-    var before = 0
-    for byte in line.bytes {
-      if byte == separator { before += 1 }
-      if byte == '\r' { found.get_or_insert(index + 1, []).push(before) }
-    }
-  }
-
-  found
+  Table { lone_crs: LoneCrs(text, strict, separator), text: strict, separator }
 }
 
 // Whether the first line that isn't empty ends in a CR alone, as on old Macs.
@@ -136,7 +115,6 @@ pub fn Row.cell(self, column: Str) -> Str {
 
 pub type Rows {
   reader: csv.Reader,
-  separator: csv.Separator,
   is_multiline: Bool,
   lone_crs: read LoneCrs,
   names: List<Text>,
@@ -177,14 +155,13 @@ pub fn Table.rows(
   check_columns(names, required, optional)
   rows = Rows {
     reader,
-    separator: @separator,
     is_multiline,
     lone_crs: @lone_crs,
     names,
     required: required.map(name => copy name),
   }
 
-  rows.check_lone_crs()
+  @lone_crs.check_row(rows.reader.row, rows.reader.line)
   check_near_names(rows.reader.row, rows.names, near_names)
   rows
 }
@@ -222,38 +199,9 @@ pub fn Rows.next(edit self) -> Bool {
       fail Unusable { message: "line {@reader.line}: {found}, but the header has {@names.size}" }
     }
 
-    @check_lone_crs()
+    @lone_crs.check_row(@reader.row, @reader.line)
     return true
   }
-}
-
-// Two rows with a CR alone between them have too many cells for one, unless stray quotes take in
-// the extra separators. The sign is that each side of the CR has enough separators for a whole row.
-fn Rows.check_lone_crs(self) {
-  if @separators_around_cr() >= max(@names.size - 1, 1) {
-    fail Unusable { message: "line {@reader.line}: a CR alone divides what look like two rows" }
-  }
-}
-
-// The most separators that this row has on both sides of a CR alone, counting those between quotes.
-fn Rows.separators_around_cr(self) -> Int {
-  if @lone_crs.is_empty() { return 0 }
-  if not @lone_crs.has(@reader.line) and not spans_lines(@reader.row) { return 0 }
-
-  separator = "{Char(@separator)}"
-  text = @reader.row.join(separator)
-  total = text.count(separator)
-  var most = 0, on_earlier_lines = 0
-  for offset, line in text.split('\n') {
-    for on_this_line in @lone_crs.get(@reader.line + offset) else [] {
-      before = on_earlier_lines + on_this_line
-      most = max(most, min(before, total - before))
-    }
-
-    on_earlier_lines += line.count(separator)
-  }
-
-  most
 }
 
 fn advance(edit reader: csv.Reader, is_multiline: Bool) -> Bool {
