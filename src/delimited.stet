@@ -1,46 +1,46 @@
 // Reads a table whose first row names its columns. Commas, semicolons, tabs or bars divide it.
 import csv
+import ./delimited/columns { Columns, name_of }
 import ./delimited/lone_crs { LoneCrs }
 import ./input { Unusable }
 
 const line_breaks = ascii_set("\r\n")
 
 // A table's text as strict CSV, with any stray quotes and line endings repaired.
-pub type Table { text: Text, separator: csv.Separator, lone_crs: LoneCrs }
+pub type Table { text: Text, separator: csv.Separator, lone_crs: LoneCrs, columns: Columns }
 
-// `key` is a column that the table has to have.
-pub fn Table.new(text: Str, key: Str) -> Table {
+pub fn Table.new(text: Str, columns: Columns) -> Table {
   // The library would go by the first line even if it's blank, and count no CR between quotes.
   if has_cr_after_header(text) {
-    divided(text.replace("\r\n", "\n").replace("\r", "\n"), key)
+    divided(text.replace("\r\n", "\n").replace("\r", "\n"), columns)
   } else {
-    divided(text, key)
+    divided(text, columns)
   }
 }
 
 // Punctuation in the cells can mislead the guess at the separator, so it gives way to one that
 // finds the key.
-fn divided(text: Str, key: Str) -> Table {
+fn divided(text: Str, columns: Columns) -> Table {
   guess = csv.guess_separator(text)
   candidates: [csv.Separator; 5] = [guess, ',', ';', '\t', '|']
   for separator in candidates {
-    candidate = repaired(text, separator)
-    if candidate.has_column(key) { return candidate }
+    candidate = repaired(text, separator, columns)
+    if candidate.has_key() { return candidate }
   }
 
-  repaired(text, guess)
+  repaired(text, guess, columns)
 }
 
-fn Table.has_column(self, name: Str) -> Bool {
+fn Table.has_key(self) -> Bool {
   var reader = csv.reader(@text, @separator)
   has_header = reader.next() catch _ { false }
-  has_header and reader.row.any(heading => column_name(heading) == name)
+  has_header and @columns.has_key_in(reader.row)
 }
 
-fn repaired(text: Str, separator: csv.Separator) -> Table {
+fn repaired(text: Str, separator: csv.Separator, columns: Columns) -> Table {
   leniency = csv.Leniency { quotes: :allow_stray, trim_around_quotes: true, allow_lone_cr: true }
   strict = csv.repair(text, separator, leniency)
-  Table { lone_crs: LoneCrs(text, strict, separator), text: strict, separator }
+  Table { lone_crs: LoneCrs(text, strict, separator), text: strict, separator, columns }
 }
 
 // Whether the first line that isn't empty ends in a CR alone, as on old Macs.
@@ -49,21 +49,6 @@ fn has_cr_after_header(text: Str) -> Bool {
   from_header = bytes[bytes.skip(0, line_breaks)..]
   end = from_header.find_in(line_breaks) else return false
   from_header[end] == '\r' and from_header.get(end + 1) != '\n'
-}
-
-fn column_name(heading: Str) -> Text { heading.trim().lower_ascii().replace(" ", "_") }
-
-// A table that was joined to another may still have its byte-order mark, which keeps its first
-// heading's quotes from being read as quotes.
-fn is_heading_for(cell: Str, name: Str) -> Bool {
-  heading = if cell.strip_prefix("\u{feff}") is some(rest) {
-    rest.trim().trim_chars("\"")
-  } else {
-    cell
-  }
-
-  // Every row is tried, and the sizes spare most of its cells a copy.
-  heading.trim().size == name.size and column_name(heading) == name
 }
 
 // A row as claims see it: its cells, and the names of the columns that they're in.
@@ -113,13 +98,7 @@ pub fn Row.cell(self, column: Str) -> Str {
   }
 }
 
-pub type Rows {
-  reader: csv.Reader,
-  is_multiline: Bool,
-  lone_crs: read LoneCrs,
-  names: List<Text>,
-  required: List<Text>,
-}
+pub type Rows { source: read Table, reader: csv.Reader, names: List<Text>, is_multiline: Bool }
   claim not @reader.is_exact()
 
 pub spec fn Rows.record(self) -> Record {
@@ -134,36 +113,19 @@ spec fn lines_left(reader: csv.Reader) -> List<List<List<u8>>> {
   csv.table_of(reader.remaining(), reader.separator_byte())
 }
 
-// A heading that contains `stem`, in any case, may be meant as this optional column.
-pub data NearName { stem: Str, column: Str }
-
 // A quoted cell or heading can only hold a line break if `is_multiline` is true.
-pub fn Table.rows(
-  self,
-  required: [Str],
-  optional: [Str],
-  is_multiline: Bool,
-  near_names: [NearName] = [],
-) -> Rows {
+pub fn Table.rows(self, is_multiline: Bool) -> Rows {
   from self
   claim if succeeds { result.remaining() == @records() }
 
   var reader = csv.reader(@text, @separator)
   if not advance(edit reader, is_multiline) { fail Unusable { message: "it's empty" } }
 
-  names = reader.row.map(heading => column_name(heading))
-  check_columns(names, required, optional)
-  rows = Rows {
-    reader,
-    is_multiline,
-    lone_crs: @lone_crs,
-    names,
-    required: required.map(name => copy name),
-  }
-
-  @lone_crs.check_row(rows.reader.row, rows.reader.line)
-  check_near_names(rows.reader.row, rows.names, near_names)
-  rows
+  names = reader.row.map(heading => name_of(heading))
+  @columns.check_names(names)
+  @lone_crs.check_row(reader.row, reader.line)
+  @columns.check_near_names(reader.row)
+  Rows { source: self, reader, names, is_multiline }
 }
 
 pub fn Rows.current(self) -> Row {
@@ -186,22 +148,27 @@ pub fn Rows.next(edit self) -> Bool {
     prove @reader.row.all(cell => cell.is_blank()) == are_blank(as_bytes(@reader.row))
     if @reader.row.all(cell => cell.is_blank()) { continue }
 
-    // The rows below another header may have their columns in another order.
-    if @required.all(name => @reader.row.any(cell => is_heading_for(cell, name))) {
-      fail Unusable {
-        message: "line {@reader.line}: a second header, but a table can only have one",
-      }
-    }
-
-    // A row of another length may have its cells under the wrong names.
-    if @reader.row.size != @names.size {
-      found = @reader.row.size.with_noun("cell", "cells")
-      fail Unusable { message: "line {@reader.line}: {found}, but the header has {@names.size}" }
-    }
-
-    @lone_crs.check_row(@reader.row, @reader.line)
+    @check_row()
     return true
   }
+}
+
+fn Rows.check_row(self) {
+  cells = @reader.row
+  line = @reader.line
+
+  // The rows below another header may have their columns in another order.
+  if @source.columns.is_second_header(cells) {
+    fail Unusable { message: "line {line}: a second header, but a table can only have one" }
+  }
+
+  // A row of another length may have its cells under the wrong names.
+  if cells.size != @names.size {
+    found = cells.size.with_noun("cell", "cells")
+    fail Unusable { message: "line {line}: {found}, but the header has {@names.size}" }
+  }
+
+  @source.lone_crs.check_row(cells, line)
 }
 
 fn advance(edit reader: csv.Reader, is_multiline: Bool) -> Bool {
@@ -226,27 +193,3 @@ fn advance(edit reader: csv.Reader, is_multiline: Bool) -> Bool {
 }
 
 fn spans_lines(cells: [Text]) -> Bool { cells.any(cell => cell.find_in(line_breaks) is not none) }
-
-fn check_columns(names: [Text], required: [Str], optional: [Str]) {
-  for position, name in names {
-    if (required.has(name) or optional.has(name)) and names[..position].has(name) {
-      fail Unusable { message: "two columns are named {name}" }
-    }
-  }
-
-  if required.first_where(name => not names.has(name)) is some(missing) {
-    fail Unusable { message: "no column is named {missing}" }
-  }
-}
-
-// To ignore such a heading would lose its cells without a word, and to use it would be a guess.
-fn check_near_names(headings: [Text], names: [Text], near_names: [NearName]) {
-  for near in near_names {
-    if names.has(near.column) { continue }
-    if headings.first_where(each => each.lower_ascii().contains(near.stem)) is some(heading) {
-      fail Unusable {
-        message: "there's a heading \"{heading.trim()}\", but no column is named {near.column}",
-      }
-    }
-  }
-}

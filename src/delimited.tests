@@ -2,8 +2,8 @@ import random { Rng }
 
 fn rows(text: Str, is_multiline: Bool = false) -> List<Text> {
   var found = List<Text>()
-  source = Table(text, "site_id")
-  var unread = source.rows(["site_id"], ["name"], is_multiline)
+  source = Table(text, Columns { required: ["site_id"], optional: ["name"] })
+  var unread = source.rows(is_multiline)
   while unread.next() {
     row = unread.current()
     found.push("{row.line}:{row.cell("site_id")}:{row.cell("name")}")

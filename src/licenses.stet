@@ -1,10 +1,20 @@
 // The register's table of licenses, which says who may transmit on the day of the observation.
 import time { Date }
-import ./delimited { NearName, Record, Row, Table }
+import ./delimited { Record, Row, Table }
+import ./delimited/columns { Columns, NearName }
 import ./fact { Doubt, Fact }
 
 pub data License { holder: Text, is_active: Fact<Bool> }
 pub type Licenses { by_id: Map<Text, License> }
+
+const license_columns = Columns {
+  required: ["license_id", "status"],
+  optional: ["holder", "starts", "expires"],
+  near_names: [
+    NearName { stem: "expir", column: "expires" },
+    NearName { stem: "start", column: "starts" },
+  ],
+}
 
 type Status = granted | expired | not_in_force
 
@@ -74,13 +84,8 @@ spec fn is_listed(records: [Record], id: [u8]) -> Bool {
   any record in records { record.cell("license_id") == id }
 }
 
-const near_names = [
-  NearName { stem: "expir", column: "expires" },
-  NearName { stem: "start", column: "starts" },
-]
-
 pub fn parse(text: Str, day: Date, is_multiline: Bool = false) -> Licenses {
-  spec records = Table(text, "license_id").records()
+  spec records = Table(text, license_columns).records()
   claim if succeeds {
     every id: Text {
       if id != "" and is_listed(records, id) {
@@ -106,9 +111,8 @@ pub fn parse(text: Str, day: Date, is_multiline: Bool = false) -> Licenses {
   }
 
   var by_id = Map<Text, License>()
-  source = Table(text, "license_id")
-  var rows =
-    source.rows(["license_id", "status"], ["holder", "starts", "expires"], is_multiline, near_names)
+  source = Table(text, license_columns)
+  var rows = source.rows(is_multiline)
   spec var done = 0
   loop {
     invariant 0 <= done <= records.size and rows.remaining() == records[done..]

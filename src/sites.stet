@@ -1,10 +1,13 @@
 // The register's table of sites, which says where transmitters stand.
 import ./delimited { Record, Row, Table }
+import ./delimited/columns { Columns }
 import ./fact { Fact }
 import ./location { Latitude, Location, Longitude }
 
 pub data Site { name: Text, location: Fact<Location> }
 pub type Sites { by_id: Map<Text, Site> }
+
+const site_columns = Columns { required: ["site_id", "latitude", "longitude"], optional: ["name"] }
 
 spec fn degrees_in(record: Record, column: [u8]) -> F64? {
   // No real text is this long, but a proof's may be.
@@ -33,7 +36,7 @@ spec fn is_told_by(records: [Record], id: [u8], location: Fact<Location>) -> Boo
 }
 
 pub fn parse(text: Str, is_multiline: Bool = false) -> Sites {
-  spec records = Table(text, "site_id").records()
+  spec records = Table(text, site_columns).records()
   claim if succeeds {
     every id: Text {
       if id != "" and is_listed(records, id) {
@@ -45,8 +48,8 @@ pub fn parse(text: Str, is_multiline: Bool = false) -> Sites {
   }
 
   var by_id = Map<Text, Site>()
-  source = Table(text, "site_id")
-  var rows = source.rows(["site_id", "latitude", "longitude"], ["name"], is_multiline)
+  source = Table(text, site_columns)
+  var rows = source.rows(is_multiline)
   spec var done = 0
   loop {
     invariant 0 <= done <= records.size and rows.remaining() == records[done..]

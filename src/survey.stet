@@ -368,7 +368,7 @@ pub proof fn every_row_is_counted(
     frequencies, licenses, sites, telescope.location, reads_power, is_multiline,
   ) returns register {
     if survey(register, tuning, telescope.radius_meters) returns found {
-      Table(frequencies, "license_id").records().size
+      Table(frequencies, transmitters.columns_for(reads_power)).records().size
         == found.sources.size
           + found.inactive_count
           + found.too_far_count

@@ -1,5 +1,6 @@
 // The register's table of frequencies. Each row, joined to its license and site, is a transmitter.
 import ./delimited { Record, Row, Table }
+import ./delimited/columns { Columns }
 import ./fact { Doubt, Fact }
 import ./hertz { Hertz }
 import ./input { Unusable }
@@ -23,6 +24,20 @@ pub data Transmitter {
   level: Decibels? = none,
   power_doubt: Doubt? = none,  // A power that's blank or zero raises none.
 } where level is none or (meters_away is :known(_) and power_doubt is none)
+
+pub fn columns_for(reads_power: Bool) -> Columns {
+  var wanted = Columns {
+    required: ["license_id", "site_id", "frequency", "bandwidth"],
+    optional: ["frequency_unit", "bandwidth_unit"],
+  }
+
+  if reads_power {
+    wanted.required.push("power")
+    wanted.optional.push("power_unit")
+  }
+
+  wanted
+}
 
 spec fn states(record: Record, column: [u8], unit_column: [u8], frequency: Int) -> Bool {
   hertz.denotes(record.cell(column), record.cell(unit_column), frequency)
@@ -78,7 +93,7 @@ pub fn join(
   is_multiline: Bool = false,
 ) -> List<Transmitter> {
   // Each row becomes exactly one transmitter, whatever is wrong with its cells.
-  spec records = Table(text, "license_id").records()
+  spec records = Table(text, columns_for(reads_power)).records()
   claim if succeeds {
     result.size == records.size and every at, each in result { each.comes_from(records[at]) }
   }
@@ -101,16 +116,9 @@ pub fn join(
     fail Unusable { message: "it's empty, so it has no rows" }
   }
 
-  var required: List<Str> = ["license_id", "site_id", "frequency", "bandwidth"]
-  var optional: List<Str> = ["frequency_unit", "bandwidth_unit"]
-  if reads_power {
-    required.push("power")
-    optional.push("power_unit")
-  }
-
   var joined = List<Transmitter>()
-  source = Table(text, "license_id")
-  var rows = source.rows(required, optional, is_multiline)
+  source = Table(text, columns_for(reads_power))
+  var rows = source.rows(is_multiline)
   loop {
     invariant joined.size <= records.size and rows.remaining() == records[joined.size..]
 
