@@ -1,54 +1,14 @@
-// Reads a table whose first row names its columns. Commas, semicolons, tabs or bars divide it.
+// Walks the rows of a table whose first row names its columns. Commas, semicolons, tabs or bars
+// divide it.
 import csv
 import ./delimited/columns { Columns, name_of }
-import ./delimited/lone_crs { LoneCrs }
+import ./delimited/repair { Repaired, line_breaks }
 import ./input { Unusable }
 
-const line_breaks = ascii_set("\r\n")
-
-// A table's text as strict CSV, with any stray quotes and line endings repaired.
-pub type Table { text: Text, separator: csv.Separator, lone_crs: LoneCrs, columns: Columns }
+pub type Table { strict: Repaired, columns: Columns }
 
 pub fn Table.new(text: Str, columns: Columns) -> Table {
-  // The library would go by the first line even if it's blank, and count no CR between quotes.
-  if has_cr_after_header(text) {
-    divided(text.replace("\r\n", "\n").replace("\r", "\n"), columns)
-  } else {
-    divided(text, columns)
-  }
-}
-
-// Punctuation in the cells can mislead the guess at the separator, so it gives way to one that
-// finds the key.
-fn divided(text: Str, columns: Columns) -> Table {
-  guess = csv.guess_separator(text)
-  candidates: [csv.Separator; 5] = [guess, ',', ';', '\t', '|']
-  for separator in candidates {
-    candidate = repaired(text, separator, columns)
-    if candidate.has_key() { return candidate }
-  }
-
-  repaired(text, guess, columns)
-}
-
-fn Table.has_key(self) -> Bool {
-  var reader = csv.reader(@text, @separator)
-  has_header = reader.next() catch _ { false }
-  has_header and @columns.has_key_in(reader.row)
-}
-
-fn repaired(text: Str, separator: csv.Separator, columns: Columns) -> Table {
-  leniency = csv.Leniency { quotes: :allow_stray, trim_around_quotes: true, allow_lone_cr: true }
-  strict = csv.repair(text, separator, leniency)
-  Table { lone_crs: LoneCrs(text, strict, separator), text: strict, separator, columns }
-}
-
-// Whether the first line that isn't empty ends in a CR alone, as on old Macs.
-fn has_cr_after_header(text: Str) -> Bool {
-  bytes = text.trim_prefix("\u{feff}").bytes
-  from_header = bytes[bytes.skip(0, line_breaks)..]
-  end = from_header.find_in(line_breaks) else return false
-  from_header[end] == '\r' and from_header.get(end + 1) != '\n'
+  Table { strict: Repaired(text, columns), columns }
 }
 
 // A row as claims see it: its cells, and the names of the columns that they're in.
@@ -61,7 +21,7 @@ pub spec fn Record.cell(self, column: [u8]) -> [u8] {
 
 // Every row below the header that isn't blank, by the csv library's definition of the format.
 pub spec fn Table.records(self) -> List<Record> {
-  lines = csv.table_of(csv.without_bom(@text, true), @separator)
+  lines = csv.table_of(csv.without_bom(@strict.text, true), @strict.separator)
   header = lines.first() else return []
   records_in(lines[1..], header.map(heading => heading.trim().lower_ascii().replace(" ", "_")))
 }
@@ -118,12 +78,12 @@ pub fn Table.rows(self, is_multiline: Bool) -> Rows {
   from self
   claim if succeeds { result.remaining() == @records() }
 
-  var reader = csv.reader(@text, @separator)
+  var reader = csv.reader(@strict.text, @strict.separator)
   if not advance(edit reader, is_multiline) { fail Unusable { message: "it's empty" } }
 
   names = reader.row.map(heading => name_of(heading))
   @columns.check_names(names)
-  @lone_crs.check_row(reader.row, reader.line)
+  @strict.lone_crs.check_row(reader.row, reader.line)
   @columns.check_near_names(reader.row)
   Rows { source: self, reader, names, is_multiline }
 }
@@ -168,7 +128,7 @@ fn Rows.check_row(self) {
     fail Unusable { message: "line {line}: {found}, but the header has {@names.size}" }
   }
 
-  @source.lone_crs.check_row(cells, line)
+  @source.strict.lone_crs.check_row(cells, line)
 }
 
 fn advance(edit reader: csv.Reader, is_multiline: Bool) -> Bool {
