@@ -1,6 +1,8 @@
 // Frequencies as exact whole hertz, and how they're written. No float is used, so nothing rounds.
 part proofs/hertz
 
+import ./quantity
+
 // The bound is far above radio, and lets a high harmonic fit in an Int.
 pub type Hertz = Int where 0 <= it <= 1_000_000_000_000_000
 
@@ -21,8 +23,6 @@ pub table Problem   | message: Str {
   not_whole         | "isn't a whole number of hertz"
   too_high          | "is above 1000 THz"
 }
-
-const letters = ascii_set_where(c => c is 'a'..='z' | 'A'..='Z')
 
 // What a written frequency means: a plain decimal number, times its unit, is exactly `frequency`.
 // The unit follows the number or is in its own column. If both give one, they have to agree.
@@ -74,24 +74,17 @@ pub fn parse(text: Str, unit_column: Str = "") -> Hertz {
     if denotes(text, unit_column, frequency) { succeeds and result == frequency }
   }
 
-  unit_start = text.find_in(letters) else text.size
-  (whole, after_point) = text[..unit_start].trim().cut('.')
-  fraction = after_point else ""
-  spec number = text[..unit_start].trim()
-  prove unit_start == (text.bytes.find_where(c => c is 'a'..='z' | 'A'..='Z') else text.size)
-  prove without_point(number) == whole.bytes + fraction.bytes
-  prove denominator(number) == Int(10).power(fraction.size)
-  prove are_digits(without_point(number)) == (are_digits(whole) and are_digits(fraction))
-  if whole.size + fraction.size == 0 or not is_digits(whole) or not is_digits(fraction) {
-    fail Problem.not_a_number
-  }
+  (number, unit_name) = quantity.split_unit(text)
+  digits = quantity.digits_of(number) else fail Problem.not_a_number
+  prove without_point(number) == digits.whole.bytes + digits.fraction.bytes
+  prove denominator(number) == Int(10).power(digits.fraction.size)
 
-  own_unit = unit_named(text[unit_start..].trim())
+  own_unit = unit_named(unit_name)
   column_unit = unit_named(unit_column.trim())
   unit = own_unit else column_unit else fail Problem.no_unit
   if column_unit is some(other) and other != unit { fail Problem.conflicting_units }
 
-  move_point(whole, fraction, unit.places)
+  move_point(digits.whole, digits.fraction, unit.places)
 }
 
 fn unit_named(name: Str) -> Unit? {
@@ -104,8 +97,6 @@ fn unit_named(name: Str) -> Unit? {
   if name.is_empty() { return none }
   Unit.from_name(name.lower_ascii()) else fail Problem.unknown_unit
 }
-
-fn is_digits(text: Str) -> Bool { text.bytes.all(byte => byte.is_digit()) }
 
 // Multiplies the number `whole`.`fraction` by 10 to the power of `places`.
 fn move_point(whole: Str, fraction: Str, places: Size) -> Hertz {

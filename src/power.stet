@@ -1,5 +1,6 @@
 // A transmitter's power, and how it's written. Its digits decide whether it's zero or out of range,
 // since a float can't tell a power at a limit from one that's just past it.
+import ./quantity { Digits }
 
 // A power has to be within this many decibels of a watt.
 const limit_dbw = 100
@@ -16,19 +17,13 @@ table Unit  | offset: Int | is_decibels: Bool {
   dbw       | 0           | true
 }
 
-// The digits before and after a number's point. Either may be empty.
-data Digits { whole: Str, fraction: Str }
-
-const letters = ascii_set_where(c => c is 'a'..='z' | 'A'..='Z')
-
 // Reads a power such as "20 kW". A table may give the unit in a column of its own instead.
 pub fn parse(text: Str, unit_column: Str = "") -> Power {
   if text.is_empty() { return :unknown }
 
-  unit_start = text.find_in(letters) else text.size
-  unit = agreed_unit(text[unit_start..].trim(), unit_column.trim()) else return :damaged
-  number = text[..unit_start].trim()
-  digits = digits_of(number.trim_prefix("-")) else return :damaged
+  (number, unit_name) = quantity.split_unit(text)
+  unit = agreed_unit(unit_name, unit_column.trim()) else return :damaged
+  digits = quantity.digits_of(number.trim_prefix("-")) else return :damaged
   is_negative = number.starts_with("-")
   if unit.is_decibels { return from_decibels(digits, is_negative, unit) }
   if is_negative { :damaged } else { from_watts(digits, unit) }
@@ -55,31 +50,19 @@ fn unit_named(name: Str) -> Unit? {
   }
 }
 
-fn digits_of(number: Str) -> Digits? {
-  (whole, after_point) = number.cut('.')
-  fraction = after_point else ""
-  if whole.size + fraction.size == 0 or not is_digits(whole) or not is_digits(fraction) {
-    return none
-  }
-
-  Digits { whole, fraction }
+fn exceeds(digits: Digits, limit: Int) -> Bool {
+  whole = "0{digits.whole}".to_int() else return true
+  whole > limit or (whole == limit and digits.fraction.bytes.any(digit => digit != '0'))
 }
 
-fn is_digits(text: Str) -> Bool { text.bytes.all(byte => byte.is_digit()) }
-
-fn Digits.exceeds(self, limit: Int) -> Bool {
-  whole = "0{@whole}".to_int() else return true
-  whole > limit or (whole == limit and @fraction.bytes.any(digit => digit != '0'))
-}
-
-fn Digits.value(self) -> F64 {
-  "{@whole}.{@fraction}".to_float() else panic("a number in range fits in a float")
+fn value_of(digits: Digits) -> F64 {
+  "{digits.whole}.{digits.fraction}".to_float() else panic("a number in range fits in a float")
 }
 
 fn from_decibels(digits: Digits, is_negative: Bool, unit: Unit) -> Power {
   sign = if is_negative { -1 } else { 1 }
-  if digits.exceeds(limit_dbw - sign * unit.offset) { return :damaged }
-  :dbw(F64(sign) * digits.value() + F64(unit.offset))
+  if exceeds(digits, limit_dbw - sign * unit.offset) { return :damaged }
+  :dbw(F64(sign) * value_of(digits) + F64(unit.offset))
 }
 
 // The power is a number from 1 up to 10, times a power of ten.
@@ -88,9 +71,9 @@ fn from_watts(digits: Digits, unit: Unit) -> Power {
   first = joined.bytes.find_where(digit => digit != '0') else return :unknown
   mantissa = Digits { whole: joined[first..first + 1], fraction: joined[first + 1..] }
   decade_dbw = 10 * (digits.whole.size - first - 1) + unit.offset
-  if decade_dbw.abs() > limit_dbw or (decade_dbw == limit_dbw and mantissa.exceeds(1)) {
+  if decade_dbw.abs() > limit_dbw or (decade_dbw == limit_dbw and exceeds(mantissa, 1)) {
     return :damaged
   }
 
-  :dbw(F64(decade_dbw) + 10.0 * mantissa.value().log10())
+  :dbw(F64(decade_dbw) + 10.0 * value_of(mantissa).log10())
 }
