@@ -46,12 +46,6 @@ pub spec fn traces(ranges: [FlaggedRange], source: Int, route: Route, channel: I
   any range in ranges { blames(range.causes, source, route, channel) }
 }
 
-spec fn is_near(ranges: [FlaggedRange], guard: Int, channel: Int) -> Bool {
-  any range in ranges {
-    range.channels.low - guard <= channel <= range.channels.high + guard
-  }
-}
-
 spec fn has_cause(ranges: [FlaggedRange], cause: Cause) -> Bool {
   any range in ranges { range.causes.has(cause) }
 }
@@ -157,20 +151,21 @@ fn merge(causes: [Cause]) -> List<FlaggedRange> {
       every later in in_order[at..] { last.channels.low <= later.hit.channels.low }
     }
 
-    add(edit ranges, cause)
+    add(edit ranges, FlaggedRange { channels: cause.hit.channels, causes: [cause] })
   }
 
   ranges
 }
 
-// Adds a cause that starts no earlier than the last range does.
-fn add(edit ranges: List<FlaggedRange>, cause: Cause) {
-  channels = cause.hit.channels
-  if edit ranges.last() is some(last) and channels.low - 1 <= last.channels.high {
-    last.channels.high = max(last.channels.high, channels.high)
-    last.causes.push(cause)
+// Joins a range to the last one if they overlap or adjoin, and otherwise puts it after that one.
+fn add(edit ranges: List<FlaggedRange>, take range: FlaggedRange) {
+  proved require if ranges.last() is some(last) { last.channels.low <= range.channels.low }
+
+  if edit ranges.last() is some(last) and range.channels.low - 1 <= last.channels.high {
+    last.channels.high = max(last.channels.high, range.channels.high)
+    last.causes.append(range.causes)
   } else {
-    ranges.push(FlaggedRange { channels, causes: [cause] })
+    ranges.push(range)
   }
 }
 
@@ -214,41 +209,21 @@ pub fn widen(
 
   var widened = List<FlaggedRange>()
   for at, range in take ranges {
-    invariant every channel: Int {
-      is_flagged(widened, channel)
-        == (0 <= channel < channel_count and is_near((old ranges)[..at], guard, channel))
-    }
+    invariant is_widening_of(widened, (old ranges)[..at], guard, channel_count)
 
-    invariant every cause: Cause {
-      has_cause(widened, cause) == has_cause((old ranges)[..at], cause)
-    }
-
-    invariant every done in widened { done.is_explained_with(guard, channel_count) }
-    invariant is_compact(widened)
-    invariant if widened.last() is some(last) {
-      at > 0
-        and last.channels.high == min((old ranges)[at - 1].channels.high + guard, channel_count - 1)
-        and last.channels.low <= max((old ranges)[at - 1].channels.low - guard, 0)
-    }
-
-    low = max(range.channels.low - guard, 0)
-    high = min(range.channels.high + guard, channel_count - 1)
-    proof causes_reach_both_ends(range, guard)
-    if edit widened.last() is some(last) and low - 1 <= last.channels.high {
-      spec earlier = last.causes
-      spec later = range.causes
-      last.channels.high = high
-      last.causes.append(range.causes)
-      prove every channel: Int {
-        is_nearly_hit(last.causes, guard, channel)
-          == (is_nearly_hit(earlier, guard, channel) or is_nearly_hit(later, guard, channel))
-      }
-
-      prove last.is_explained_with(guard, channel_count)
-    } else {
-      widened.push(FlaggedRange { channels: Span { low, high }, causes: range.causes })
-    }
+    add(edit widened, range.with_guard(guard, channel_count))
   }
 
   widened
+}
+
+fn FlaggedRange.with_guard(take self, guard: Size, channel_count: Int) -> FlaggedRange {
+  proved require @is_explained(), 0 <= @channels.low, @channels.high < channel_count
+  claim result.is_explained_with(guard, channel_count) by {
+    causes_reach_both_ends(old self, guard)
+  }
+
+  low = max(@channels.low - guard, 0)
+  high = min(@channels.high + guard, channel_count - 1)
+  FlaggedRange { channels: Span { low, high }, causes: @causes }
 }

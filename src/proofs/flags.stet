@@ -1,6 +1,7 @@
-// Why adding up the widths of compact ranges counts each flagged channel once.
+// The lemmas behind the claims on counting and widening ranges.
 part of flags
 
+// Adding up the widths of compact ranges counts each flagged channel once.
 pub proof fn widths_add_up(ranges: [FlaggedRange], channel_count: Int) {
   require is_compact(ranges), channel_count >= 0
   require every range in ranges {
@@ -27,6 +28,30 @@ pub proof fn widths_add_up(ranges: [FlaggedRange], channel_count: Int) {
 
   // No channel past the last range is flagged.
   prove range_list(end, channel_count).count(channel => is_flagged(ranges, channel)) == 0
+}
+
+spec fn is_near(ranges: [FlaggedRange], guard: Int, channel: Int) -> Bool {
+  any range in ranges {
+    range.channels.low - guard <= channel <= range.channels.high + guard
+  }
+}
+
+// What `widen` has made of the ranges that it has been through.
+spec fn is_widening_of(
+  widened: [FlaggedRange],
+  done: [FlaggedRange],
+  guard: Int,
+  channel_count: Int,
+) -> Bool {
+  (every channel: Int {
+    is_flagged(widened, channel) == (0 <= channel < channel_count and is_near(done, guard, channel))
+  })
+    and (every cause: Cause { has_cause(widened, cause) == has_cause(done, cause) })
+    and (every range in widened { range.is_explained_with(guard, channel_count) })
+    and is_compact(widened)
+    and if widened.last() is some(last) {
+      done.last() is some(latest) and last.channels.low <= max(latest.channels.low - guard, 0)
+    }
 }
 
 proof fn near_means_within_guard(ranges: [FlaggedRange], guard: Size) {
