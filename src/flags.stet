@@ -55,15 +55,8 @@ pub spec fn is_compact(ranges: [FlaggedRange]) -> Bool {
   every i in 1..ranges.size { ranges[i - 1].channels.high + 1 < ranges[i].channels.low }
 }
 
-// A range has exactly the channels of its causes.
-pub spec fn FlaggedRange.is_explained(self) -> Bool {
-  every channel: Int {
-    @channels.has(channel) == any cause in @causes { cause.hit.channels.has(channel) }
-  }
-}
-
-// A widened range has its causes' channels, and just those others that are within the guard of one.
-pub spec fn FlaggedRange.is_explained_with(self, guard: Int, channel_count: Int) -> Bool {
+// A range has its causes' channels, and just those others that are within the guard of one.
+pub spec fn FlaggedRange.is_explained(self, guard: Int, channel_count: Int) -> Bool {
   (every cause in @causes {
     @channels.has(cause.hit.channels.low) and @channels.has(cause.hit.channels.high)
   })
@@ -71,6 +64,13 @@ pub spec fn FlaggedRange.is_explained_with(self, guard: Int, channel_count: Int)
       @channels.has(channel)
         == (0 <= channel < channel_count and is_nearly_hit(@causes, guard, channel))
     }
+}
+
+// Until it gets its guard, a range has exactly the channels of its causes.
+pub spec fn FlaggedRange.is_unwidened(self) -> Bool {
+  every channel: Int {
+    @channels.has(channel) == any cause in @causes { cause.hit.channels.has(channel) }
+  }
 }
 
 // A range's channels and sources all exist, so a report can look them up.
@@ -96,7 +96,7 @@ pub fn flag(tuning: Tuning, arrivals: [Arrival]) -> List<FlaggedRange> {
       == (0 <= source < arrivals.size and tuning.spoils(arrivals[source], route, channel))
   }
 
-  claim every range in result { range.is_explained() }
+  claim every range in result { range.is_unwidened() }
   claim every range in result { range.is_in_bounds(tuning, arrivals.size) }
   claim is_compact(result)
 
@@ -135,7 +135,7 @@ fn merge(causes: [Cause]) -> List<FlaggedRange> {
     traces(result, source, route, channel) == blames(causes, source, route, channel)
   }
 
-  claim every range in result { range.is_explained() }
+  claim every range in result { range.is_unwidened() }
   claim is_compact(result)
 
   in_order = causes.sorted_by(cause => cause.hit.channels.low)
@@ -145,7 +145,7 @@ fn merge(causes: [Cause]) -> List<FlaggedRange> {
       in_order[..at].has(other) == any range in ranges { range.causes.has(other) }
     }
 
-    invariant every range in ranges { range.is_explained() }
+    invariant every range in ranges { range.is_unwidened() }
     invariant is_compact(ranges)
     invariant if ranges.last() is some(last) {
       every later in in_order[at..] { last.channels.low <= later.hit.channels.low }
@@ -178,7 +178,7 @@ pub fn widen(
 ) -> List<FlaggedRange> {
   proved require is_compact(ranges)
   proved require every range in ranges {
-    range.is_explained() and 0 <= range.channels.low and range.channels.high < channel_count
+    range.is_unwidened() and 0 <= range.channels.low and range.channels.high < channel_count
   }
 
   // Every channel within the guard of a flagged one is flagged, and no other is.
@@ -199,7 +199,7 @@ pub fn widen(
     traces(result, source, route, channel) == traces(old ranges, source, route, channel)
   }
 
-  claim every range in result { range.is_explained_with(guard, channel_count) }
+  claim every range in result { range.is_explained(guard, channel_count) }
   claim is_compact(result)
   claim if guard == 0 { result == old ranges }
 
@@ -218,10 +218,8 @@ pub fn widen(
 }
 
 fn FlaggedRange.with_guard(take self, guard: Size, channel_count: Int) -> FlaggedRange {
-  proved require @is_explained(), 0 <= @channels.low, @channels.high < channel_count
-  claim result.is_explained_with(guard, channel_count) by {
-    causes_reach_both_ends(old self, guard)
-  }
+  proved require @is_unwidened(), 0 <= @channels.low, @channels.high < channel_count
+  claim result.is_explained(guard, channel_count) by { causes_reach_both_ends(old self, guard) }
 
   low = max(@channels.low - guard, 0)
   high = min(@channels.high + guard, channel_count - 1)

@@ -195,7 +195,7 @@ pub fn survey(register: [Transmitter], tuning: Tuning, radius_meters: Int) -> Su
 
   claim every range in result.ranges { range.is_in_bounds(tuning, result.sources.size) }
   claim every range in result.ranges {
-    range.is_explained_with(tuning.guard.channels, tuning.band.channel_count)
+    range.is_explained(tuning.guard.channels, tuning.band.channel_count)
   }
 
   claim flags.is_compact(result.ranges)

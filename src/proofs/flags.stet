@@ -47,7 +47,7 @@ spec fn is_widening_of(
     is_flagged(widened, channel) == (0 <= channel < channel_count and is_near(done, guard, channel))
   })
     and (every cause: Cause { has_cause(widened, cause) == has_cause(done, cause) })
-    and (every range in widened { range.is_explained_with(guard, channel_count) })
+    and (every range in widened { range.is_explained(guard, channel_count) })
     and is_compact(widened)
     and if widened.last() is some(last) {
       done.last() is some(latest) and last.channels.low <= max(latest.channels.low - guard, 0)
@@ -69,7 +69,7 @@ proof fn near_means_within_guard(ranges: [FlaggedRange], guard: Size) {
 
 // To widen a range is to widen each of its causes.
 proof fn causes_reach_both_ends(range: FlaggedRange, guard: Size) {
-  require range.is_explained()
+  require range.is_unwidened()
   claim every cause in range.causes {
     range.channels.has(cause.hit.channels.low) and range.channels.has(cause.hit.channels.high)
   }
