@@ -1,6 +1,8 @@
 // Gathers the hits of many transmitters into a compact list of channel ranges.
 part proofs/flags
 
+import ./level { Decibels }
+import ./policy { Policy }
 import ./prediction { Arrival, Hit, Route, Tuning }
 import ./span { Span }
 
@@ -12,17 +14,23 @@ pub spec fn is_flagged(ranges: [FlaggedRange], channel: Int) -> Bool {
   any range in ranges { range.channels.has(channel) }
 }
 
-pub spec fn is_spoiled(tuning: Tuning, arrivals: [Arrival], channel: Int) -> Bool {
+pub spec fn is_spoiled(
+  tuning: Tuning,
+  threshold: Decibels?,
+  arrivals: [Arrival],
+  channel: Int,
+) -> Bool {
   any source in 0..arrivals.size {
-    any route: Route { tuning.spoils(arrivals[source], route, channel) }
+    any route: Route { tuning.spoils(arrivals[source], threshold, route, channel) }
   }
 }
 
 // Whether this is one of the band's channels, and is spoiled or within the guard of one that is.
-pub spec fn is_given_up(tuning: Tuning, arrivals: [Arrival], channel: Int) -> Bool {
-  guard = tuning.guard.channels
+pub spec fn is_given_up(tuning: Tuning, policy: Policy, arrivals: [Arrival], channel: Int) -> Bool {
+  guard = policy.guard.channels
   0 <= channel < tuning.band.channel_count and any spoiled: Int {
-    channel - guard <= spoiled <= channel + guard and is_spoiled(tuning, arrivals, spoiled)
+    channel - guard <= spoiled <= channel + guard
+      and is_spoiled(tuning, policy.threshold, arrivals, spoiled)
   }
 }
 
@@ -84,23 +92,24 @@ pub spec fn count_flagged(ranges: [FlaggedRange], channel_count: Int) -> Int {
   range_list(0, channel_count).count(channel => is_flagged(ranges, channel))
 }
 
-pub fn flag(tuning: Tuning, arrivals: [Arrival]) -> List<FlaggedRange> {
+pub fn flag(tuning: Tuning, threshold: Decibels?, arrivals: [Arrival]) -> List<FlaggedRange> {
   // No spoiled channel is missed, and no clean one is flagged.
   claim every channel: Int {
-    is_flagged(result, channel) == is_spoiled(tuning, arrivals, channel)
+    is_flagged(result, channel) == is_spoiled(tuning, threshold, arrivals, channel)
   }
 
   // A transmitter is blamed for just the channels that it spoils, and by the right route.
   claim every source: Int, route: Route, channel: Int {
     traces(result, source, route, channel)
-      == (0 <= source < arrivals.size and tuning.spoils(arrivals[source], route, channel))
+      == (0 <= source < arrivals.size
+        and tuning.spoils(arrivals[source], threshold, route, channel))
   }
 
   claim every range in result { range.is_unwidened() }
   claim every range in result { range.is_in_bounds(tuning, arrivals.size) }
   claim is_compact(result)
 
-  ranges = merge(causes_of(tuning, arrivals))
+  ranges = merge(causes_of(tuning, threshold, arrivals))
   prove every range in ranges { range.is_in_bounds(tuning, arrivals.size) } by {
     prove is_flagged(ranges, range.channels.low) and is_flagged(ranges, range.channels.high)
     prove every cause in range.causes { cause.source < arrivals.size } by {
@@ -111,19 +120,20 @@ pub fn flag(tuning: Tuning, arrivals: [Arrival]) -> List<FlaggedRange> {
   ranges
 }
 
-fn causes_of(tuning: Tuning, arrivals: [Arrival]) -> List<Cause> {
+fn causes_of(tuning: Tuning, threshold: Decibels?, arrivals: [Arrival]) -> List<Cause> {
   claim every channel: Int {
-    is_hit(result, channel) == is_spoiled(tuning, arrivals, channel)
+    is_hit(result, channel) == is_spoiled(tuning, threshold, arrivals, channel)
   }
 
   claim every source: Int, route: Route, channel: Int {
     blames(result, source, route, channel)
-      == (0 <= source < arrivals.size and tuning.spoils(arrivals[source], route, channel))
+      == (0 <= source < arrivals.size
+        and tuning.spoils(arrivals[source], threshold, route, channel))
   }
 
   var causes = List<Cause>()
   for at, arrival in arrivals {
-    causes.append(tuning.predict(arrival).map(hit => Cause { source: at, hit }))
+    causes.append(tuning.predict(arrival, threshold).map(hit => Cause { source: at, hit }))
   }
 
   causes

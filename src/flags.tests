@@ -8,7 +8,7 @@ fn flagged(signals: [(Int, Int)], guard: Size = 0) -> List<(Int, Int, List<Int>)
     Arrival { emission: Emission { center, bandwidth }, level: none }
   })
 
-  ranges = flag(Tuning { band, highest_harmonic: 1, passband: none }, arrivals)
+  ranges = flag(Tuning { band, highest_harmonic: 1, passband: none }, none, arrivals)
   widen(ranges, guard, band.channel_count).map(range => {
     (range.channels.low, range.channels.high, range.causes.map(cause => Int(cause.source)))
   })

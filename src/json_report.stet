@@ -4,7 +4,6 @@ import time { Date }
 import ./flags { Cause, FlaggedRange }
 import ./guard { Guard }
 import ./level { Decibels }
-import ./prediction { Tuning }
 import ./span { Span }
 import ./survey { Review, Survey }
 import ./transmitters { Transmitter }
@@ -60,21 +59,21 @@ data TransmitterEntry {
 
 Report is Json
 
-pub fn write(found: Survey, tuning: Tuning, day: Date, max_sources: Int) -> Text {
+pub fn write(found: Survey, day: Date, max_sources: Int) -> Text {
   report = Report {
     date: day,
-    threshold_dbw_m2: tuning.threshold,
-    guard_channels: guard_entry(tuning.guard),
-    channel_count: tuning.band.channel_count,
+    threshold_dbw_m2: found.policy.threshold,
+    guard_channels: guard_entry(found.policy.guard),
+    channel_count: found.tuning.band.channel_count,
     flagged_count: found.flagged_count(),
     transmitters: Counts {
       kept: found.sources.size,
       inactive: found.inactive_count,
       too_far: found.too_far_count,
-      too_weak: if tuning.threshold is none { none } else { found.too_weak_count },
+      too_weak: if found.policy.threshold is none { none } else { found.too_weak_count },
       in_doubt: found.in_doubt_count(),
     },
-    ranges: found.ranges.map(range => range_entry(found, range, tuning, max_sources)),
+    ranges: found.ranges.map(range => range_entry(found, range, max_sources)),
     review: found.reviews.map(review_entry),
   }
 
@@ -88,24 +87,24 @@ fn guard_entry(guard: Guard) -> json.Number? {
 
 fn channels_in(span: Span) -> Channels { Channels { first: span.low, last: span.high } }
 
-fn range_entry(found: Survey, range: FlaggedRange, tuning: Tuning, max_sources: Int) -> RangeEntry {
-  edges = tuning.band.frequencies_of(range.channels)
-  causes = found.likeliest_first(range, tuning)
+fn range_entry(found: Survey, range: FlaggedRange, max_sources: Int) -> RangeEntry {
+  edges = found.tuning.band.frequencies_of(range.channels)
+  causes = found.likeliest_first(range)
   RangeEntry {
     channels: channels_in(range.channels),
     low_hz: edges.low,
     high_hz: edges.high,
     source_count: causes.size,
-    sources: causes.first_items(max_sources).map(cause => source_entry(found, cause, tuning)),
+    sources: causes.first_items(max_sources).map(cause => source_entry(found, cause)),
   }
 }
 
-fn source_entry(found: Survey, cause: Cause, tuning: Tuning) -> SourceEntry {
+fn source_entry(found: Survey, cause: Cause) -> SourceEntry {
   SourceEntry {
     channels: channels_in(cause.hit.channels),
     harmonic: cause.hit.route.harmonic,
     folded: cause.hit.route.is_folded,
-    level_dbw_m2: found.level_of(cause, tuning),
+    level_dbw_m2: found.level_of(cause),
     transmitter: transmitter_entry(found.sources[cause.source].transmitter),
   }
 }

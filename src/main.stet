@@ -9,7 +9,7 @@ import ./json_report
 import ./level { Decibels }
 import ./licenses
 import ./multiline { Multiline, TableName }
-import ./prediction { Tuning }
+import ./policy { Policy }
 import ./receiver { Receiver }
 import ./sites
 import ./survey
@@ -71,12 +71,12 @@ fn run(options: Options) -> u8 {
   day = options.date else time.date(Clock.now())
   telescope = load(options.receiver, text => receiver.parse(text))
   register = load_register(options, telescope, day)
-  tuning = Tuning { ..telescope.tuning, threshold: options.threshold, guard: options.guard }
-  found = survey.survey(register, tuning, telescope.radius_meters)
+  policy = Policy { threshold: options.threshold, guard: options.guard }
+  found = survey.survey(register, telescope, policy)
 
   report = match options.format {
-    :text => text_report.write(found, tuning, day, options.sources)
-    :json => json_report.write(found, tuning, day, options.sources)
+    :text => text_report.write(found, day, options.sources)
+    :json => json_report.write(found, day, options.sources)
     :ranges => text_report.write_ranges(found)
   }
 

@@ -1,27 +1,28 @@
 // Works out each way in which one transmitter's signal can reach the receiver's channels.
 import ./band { Band }
-import ./guard { Guard }
 import ./hertz { Hertz }
 import ./level { Decibels, Loss }
 import ./span { Span }
 
-// Harmonic 1 is the signal itself. The bound lets a harmonic's frequency fit in an Int.
+// The bound lets a harmonic's frequency fit in an Int.
 pub type Harmonic = Int where 1 <= it <= 1000
+
+// The signal itself counts as the first harmonic.
+pub const fundamental: Harmonic = 1
 
 pub data Emission { center: Hertz, bandwidth: Hertz } where bandwidth <= 2 * center
 
 // An emission as it reaches the telescope, with its own level if that's known.
 pub data Arrival { emission: Emission, level: Decibels? }
 
-// `passband` is what the analog filter lets through to the sampler. With none, everything folds in.
+// What the receiver's description says about how signals reach its channels.
 pub data Tuning {
   band: Band,
   highest_harmonic: Harmonic,
+  // what the analog filter lets through to the sampler, or none if everything folds in
   passband: Span?,
   // for harmonic 2, 3 and so on, and the last serves for the rest
   harmonic_losses: List<Loss> = [],
-  threshold: Decibels? = none,  // the weakest level that spoils a channel
-  guard: Guard = Guard {},      // widens the flagged ranges, but spoils nothing
 }
 
 pub data Route { harmonic: Harmonic, is_folded: Bool }
@@ -46,50 +47,66 @@ pub spec fn Tuning.tenths_lost(self, harmonic: Int) -> Int {
 }
 
 // Whether this harmonic of a signal at `level` is known to be below the threshold.
-pub spec fn Tuning.is_below_threshold(self, level: Decibels?, harmonic: Int) -> Bool {
-  @threshold is some(threshold)
+pub spec fn Tuning.is_below_threshold(
+  self,
+  level: Decibels?,
+  harmonic: Int,
+  threshold: Decibels?,
+) -> Bool {
+  threshold is some(weakest)
     and level is some(own)
-    and own.units - @tenths_lost(harmonic) < threshold.units
+    and own.units - @tenths_lost(harmonic) < weakest.units
 }
 
-pub spec fn Tuning.spoils(self, arrival: Arrival, route: Route, channel: Int) -> Bool {
+pub spec fn Tuning.spoils(
+  self,
+  arrival: Arrival,
+  threshold: Decibels?,
+  route: Route,
+  channel: Int,
+) -> Bool {
   @overlaps(arrival.emission, route, channel)
-    and not @is_below_threshold(arrival.level, route.harmonic)
+    and not @is_below_threshold(arrival.level, route.harmonic, threshold)
 }
 
 pub fn Tuning.loss(self, harmonic: Harmonic) -> Loss {
   claim result.units == @tenths_lost(harmonic)
 
-  if harmonic == 1 or @harmonic_losses.is_empty() { return 0 }
+  if harmonic == fundamental or @harmonic_losses.is_empty() { return 0 }
   @harmonic_losses[min(harmonic - 2, @harmonic_losses.size - 1)]
 }
 
-pub fn Tuning.is_too_weak(self, level: Decibels?, harmonic: Harmonic) -> Bool {
-  claim result == @is_below_threshold(level, harmonic)
+pub fn Tuning.is_too_weak(
+  self,
+  level: Decibels?,
+  harmonic: Harmonic,
+  threshold: Decibels?,
+) -> Bool {
+  claim result == @is_below_threshold(level, harmonic, threshold)
 
   // A loss has no upper limit, so the difference needn't fit in an Int.
-  @threshold is some(threshold)
+  threshold is some(weakest)
     and level is some(own)
-    and i128(own.units) - @loss(harmonic).units < threshold.units
+    and i128(own.units) - @loss(harmonic).units < weakest.units
 }
 
 pub spec fn reaches(hits: [Hit], route: Route, channel: Int) -> Bool {
   any hit in hits { hit.route == route and hit.channels.has(channel) }
 }
 
-pub fn Tuning.predict(self, arrival: Arrival) -> List<Hit> {
+pub fn Tuning.predict(self, arrival: Arrival, threshold: Decibels?) -> List<Hit> {
   claim every route: Route, channel: Int {
-    reaches(result, route, channel) == @spoils(arrival, route, channel)
+    reaches(result, route, channel) == @spoils(arrival, threshold, route, channel)
   }
 
   var hits = List<Hit>()
   for harmonic in 1..(@highest_harmonic + 1) {
     invariant every route: Route, channel: Int {
       reaches(hits, route, channel)
-        == (route.harmonic < harmonic and @spoils(arrival, route, channel))
+        == (route.harmonic < harmonic and @spoils(arrival, threshold, route, channel))
     }
 
-    if @is_too_weak(arrival.level, harmonic) { continue }
+    if @is_too_weak(arrival.level, harmonic, threshold) { continue }
     hits.append(@predict_harmonic(arrival.emission, harmonic))
   }
 

@@ -18,31 +18,32 @@ fn folded(harmonic: Harmonic, low: Int, high: Int) -> Hit {
 
 test "each harmonic is wider, and lands directly or by folding" {
   // 72..78 mirrors to 122..128, 144..156 is in the band, and 216..234 mirrors to 166..184.
-  expect tuned(3).predict(arriving(75, 6)) == [folded(1, 2, 2), direct(2, 4, 5), folded(3, 6, 8)]
+  expect tuned(3).predict(arriving(75, 6), none)
+    == [folded(1, 2, 2), direct(2, 4, 5), folded(3, 6, 8)]
 }
 
 test "a signal across a band edge is partly direct and partly folded" {
-  expect tuned(1).predict(arriving(210, 30)) == [direct(1, 9, 9), folded(1, 7, 9)]
+  expect tuned(1).predict(arriving(210, 30), none) == [direct(1, 9, 9), folded(1, 7, 9)]
 }
 
 test "the passband stops what's outside it, but not a harmonic that's inside" {
-  expect tuned(3, Span { low: 90, high: 218 }).predict(arriving(75, 6))
+  expect tuned(3, Span { low: 90, high: 218 }).predict(arriving(75, 6), none)
     == [direct(2, 4, 5), folded(3, 8, 8)]
 }
 
 test "an odd bandwidth rounds outward" {
-  expect tuned(1).predict(arriving(125, 8)) == [direct(1, 2, 2)]
-  expect tuned(1).predict(arriving(125, 9)) == [direct(1, 1, 3)]
+  expect tuned(1).predict(arriving(125, 8), none) == [direct(1, 2, 2)]
+  expect tuned(1).predict(arriving(125, 9), none) == [direct(1, 1, 3)]
 }
 
 test "the highest harmonic of the highest frequency doesn't overflow" {
   most = 1_000_000_000_000_000
-  expect tuned(1000).predict(arriving(most, most)).last() == folded(1000, 0, 9)
+  expect tuned(1000).predict(arriving(most, most), none).last() == folded(1000, 0, 9)
 }
 
 // The harmonics, of the first five, that are strong enough to be predicted.
 fn heard(level: Decibels?, harmonic_losses: List<Loss>, threshold: Decibels?) -> List<Int> {
-  hits = Tuning { ..tuned(5), harmonic_losses, threshold }.predict(arriving(33, 0, level))
+  hits = Tuning { ..tuned(5), harmonic_losses }.predict(arriving(33, 0, level), threshold)
   hits.map(hit => Int(hit.route.harmonic))
 }
 

@@ -5,7 +5,8 @@ import ./flags { Cause, FlaggedRange }
 import ./guard { Guard }
 import ./level { Decibels }
 import ./licenses { Licenses }
-import ./prediction { Arrival, Emission, Route, Tuning }
+import ./policy { Policy }
+import ./prediction { Arrival, Emission, Route, Tuning, fundamental }
 import ./receiver { Receiver }
 import ./sites { Sites }
 import ./span { Span }
@@ -21,8 +22,11 @@ pub fn Source.arrival(self) -> Arrival {
 // `channels` are those that the transmitter would spoil, as far as its signal is known.
 pub data Review { transmitter: Transmitter, channels: List<Span>, is_flagged: Bool }
 
-// The causes in `ranges` refer to `sources` by position.
+// `tuning` and `policy` are those that it was made with. The causes in `ranges` refer to `sources`
+// by position.
 pub data Survey {
+  tuning: Tuning,
+  policy: Policy,
   sources: List<Source>,
   ranges: List<FlaggedRange>,
   reviews: List<Review>,
@@ -33,33 +37,33 @@ pub data Survey {
 
 type Verdict = inactive | too_far | too_weak | in_doubt | kept(emission: Emission, meters_away: Int)
 
-fn judge(transmitter: Transmitter, tuning: Tuning, radius_meters: Int) -> Verdict {
+fn judge(transmitter: Transmitter, telescope: Receiver, policy: Policy) -> Verdict {
   match (transmitter.is_active, transmitter.meters_away, transmitter.emission) {
     (:known(false), _, _) => :inactive
-    (_, :known(meters), _) if meters > radius_meters => :too_far
-    _ if tuning.is_too_weak(transmitter.level, 1) => :too_weak
+    (_, :known(meters), _) if meters > telescope.radius_meters => :too_far
+    _ if telescope.tuning.is_too_weak(transmitter.level, fundamental, policy.threshold) => :too_weak
     (:known(true), :known(meters), :known(emission)) => :kept(emission, meters)
     else => :in_doubt
   }
 }
 
-pub spec fn is_inactive_or_far(transmitter: Transmitter, radius_meters: Int) -> Bool {
+pub spec fn is_inactive_or_far(transmitter: Transmitter, telescope: Receiver) -> Bool {
   transmitter.is_active is :known(false)
-    or (transmitter.meters_away is :known(meters) and meters > radius_meters)
+    or (transmitter.meters_away is :known(meters) and meters > telescope.radius_meters)
 }
 
-pub spec fn is_weak(transmitter: Transmitter, tuning: Tuning) -> Bool {
-  transmitter.level is some(level) and tuning.threshold is some(threshold) and level < threshold
+pub spec fn is_weak(transmitter: Transmitter, policy: Policy) -> Bool {
+  transmitter.level is some(level) and policy.threshold is some(threshold) and level < threshold
 }
 
-pub spec fn is_ruled_out(transmitter: Transmitter, tuning: Tuning, radius_meters: Int) -> Bool {
-  is_inactive_or_far(transmitter, radius_meters) or is_weak(transmitter, tuning)
+pub spec fn is_ruled_out(transmitter: Transmitter, telescope: Receiver, policy: Policy) -> Bool {
+  is_inactive_or_far(transmitter, telescope) or is_weak(transmitter, policy)
 }
 
-pub spec fn is_active_and_near(transmitter: Transmitter, radius_meters: Int) -> Bool {
+pub spec fn is_active_and_near(transmitter: Transmitter, telescope: Receiver) -> Bool {
   transmitter.is_active is :known(true)
     and transmitter.meters_away is :known(meters)
-    and meters <= radius_meters
+    and meters <= telescope.radius_meters
 }
 
 pub spec fn has_unknowns(transmitter: Transmitter) -> Bool {
@@ -70,41 +74,54 @@ pub spec fn has_unknowns(transmitter: Transmitter) -> Bool {
     or transmitter.power_doubt is not none
 }
 
-pub spec fn is_kept(transmitter: Transmitter, tuning: Tuning, radius_meters: Int) -> Bool {
-  is_active_and_near(transmitter, radius_meters)
+pub spec fn is_kept(transmitter: Transmitter, telescope: Receiver, policy: Policy) -> Bool {
+  is_active_and_near(transmitter, telescope)
     and transmitter.emission is :known(_)
-    and not is_weak(transmitter, tuning)
+    and not is_weak(transmitter, policy)
 }
 
-pub spec fn needs_review(transmitter: Transmitter, tuning: Tuning, radius_meters: Int) -> Bool {
-  has_unknowns(transmitter) and not is_ruled_out(transmitter, tuning, radius_meters)
+pub spec fn needs_review(transmitter: Transmitter, telescope: Receiver, policy: Policy) -> Bool {
+  has_unknowns(transmitter) and not is_ruled_out(transmitter, telescope, policy)
 }
 
-pub spec fn is_in_doubt(transmitter: Transmitter, tuning: Tuning, radius_meters: Int) -> Bool {
-  needs_review(transmitter, tuning, radius_meters)
-    and not is_kept(transmitter, tuning, radius_meters)
+pub spec fn is_in_doubt(transmitter: Transmitter, telescope: Receiver, policy: Policy) -> Bool {
+  needs_review(transmitter, telescope, policy) and not is_kept(transmitter, telescope, policy)
 }
 
-pub spec fn would_spoil(transmitter: Transmitter, tuning: Tuning, channel: Int) -> Bool {
+pub spec fn would_spoil(
+  transmitter: Transmitter,
+  tuning: Tuning,
+  policy: Policy,
+  channel: Int,
+) -> Bool {
   transmitter.emission is :known(emission) and any route: Route {
-    tuning.spoils(Arrival { emission, level: transmitter.level }, route, channel)
+    tuning.spoils(Arrival { emission, level: transmitter.level }, policy.threshold, route, channel)
   }
 }
 
 // A review lists just the channels that its transmitter would spoil, as compact ranges.
-pub spec fn Review.has_right_channels(self, tuning: Tuning) -> Bool {
+pub spec fn Review.has_right_channels(self, tuning: Tuning, policy: Policy) -> Bool {
   (every i in 1..@channels.size { @channels[i - 1].high + 1 < @channels[i].low })
     and every channel: Int {
-      (any span in @channels { span.has(channel) }) == would_spoil(@transmitter, tuning, channel)
+      (any span in @channels { span.has(channel) })
+        == would_spoil(@transmitter, tuning, policy, channel)
     }
 }
 
-pub fn survey(register: [Transmitter], tuning: Tuning, radius_meters: Int) -> Survey {
+pub fn survey(register: [Transmitter], telescope: Receiver, policy: Policy) -> Survey {
+  spec tuning = telescope.tuning
+  claim result.tuning == tuning and result.policy == policy
+
   // Whatever an active transmitter nearby spoils is flagged, so to drop a weak one loses nothing.
   claim every transmitter in register {
-    if is_active_and_near(transmitter, radius_meters) and transmitter.emission is :known(emission) {
+    if is_active_and_near(transmitter, telescope) and transmitter.emission is :known(emission) {
       every route: Route, channel: Int {
-        if tuning.spoils(Arrival { emission, level: transmitter.level }, route, channel) {
+        if tuning.spoils(
+          Arrival { emission, level: transmitter.level },
+          policy.threshold,
+          route,
+          channel,
+        ) {
           flags.is_flagged(result.ranges, channel)
         }
       }
@@ -115,12 +132,12 @@ pub fn survey(register: [Transmitter], tuning: Tuning, radius_meters: Int) -> Su
   // transmitter.
   claim every channel: Int {
     flags.is_flagged(result.ranges, channel)
-      == flags.is_given_up(tuning, result.sources.map(source => source.arrival()), channel)
+      == flags.is_given_up(tuning, policy, result.sources.map(source => source.arrival()), channel)
   }
 
   claim every source in result.sources {
     register.has(source.transmitter)
-      and is_active_and_near(source.transmitter, radius_meters)
+      and is_active_and_near(source.transmitter, telescope)
       and source.transmitter.emission == :known(source.emission)
       and source.transmitter.meters_away == :known(source.meters_away)
       and source.arrival().emission == source.emission
@@ -129,19 +146,19 @@ pub fn survey(register: [Transmitter], tuning: Tuning, radius_meters: Int) -> Su
 
   // Each of them is a source once, in the register's order.
   claim result.sources.map(source => source.transmitter)
-    == register.filter(transmitter => is_kept(transmitter, tuning, radius_meters))
+    == register.filter(transmitter => is_kept(transmitter, telescope, policy))
 
   // A range's causes point at the right sources.
   claim every at, source in result.sources {
     every route: Route, channel: Int {
       flags.traces(result.ranges, at, route, channel)
-        == tuning.spoils(source.arrival(), route, channel)
+        == tuning.spoils(source.arrival(), policy.threshold, route, channel)
     }
   }
 
   // A transmitter with no known location, or any other hole, is reviewed unless it's ruled out.
   claim every transmitter in register {
-    if has_unknowns(transmitter) and not is_ruled_out(transmitter, tuning, radius_meters) {
+    if has_unknowns(transmitter) and not is_ruled_out(transmitter, telescope, policy) {
       any review in result.reviews { review.transmitter == transmitter }
     }
   }
@@ -155,11 +172,11 @@ pub fn survey(register: [Transmitter], tuning: Tuning, radius_meters: Int) -> Su
 
   // Nobody else is reviewed, and nobody twice.
   claim result.reviews.map(review => review.transmitter)
-    == register.filter(transmitter => needs_review(transmitter, tuning, radius_meters))
+    == register.filter(transmitter => needs_review(transmitter, telescope, policy))
 
   claim every review in result.reviews {
-    review.has_right_channels(tuning)
-      and review.is_flagged == is_kept(review.transmitter, tuning, radius_meters)
+    review.has_right_channels(telescope.tuning, policy)
+      and review.is_flagged == is_kept(review.transmitter, telescope, policy)
   }
 
   // Nobody who trusts a review's mark is left with a spoiled channel.
@@ -174,14 +191,14 @@ pub fn survey(register: [Transmitter], tuning: Tuning, radius_meters: Int) -> Su
   // One that's both inactive and too far counts as inactive.
   claim result.inactive_count == register.count(each => each.is_active is :known(false))
   claim result.too_far_count == register.count(each => {
-    is_inactive_or_far(each, radius_meters) and each.is_active is not :known(false)
+    is_inactive_or_far(each, telescope) and each.is_active is not :known(false)
   })
 
   claim result.too_weak_count == register.count(each => {
-    is_weak(each, tuning) and not is_inactive_or_far(each, radius_meters)
+    is_weak(each, policy) and not is_inactive_or_far(each, telescope)
   })
 
-  claim result.in_doubt_count() == register.count(each => is_in_doubt(each, tuning, radius_meters))
+  claim result.in_doubt_count() == register.count(each => is_in_doubt(each, telescope, policy))
 
   // No transmitter vanishes, and none is counted twice.
   claim register.size
@@ -190,12 +207,12 @@ pub fn survey(register: [Transmitter], tuning: Tuning, radius_meters: Int) -> Su
         + result.too_far_count
         + result.too_weak_count
         + result.in_doubt_count() by {
-    each_has_one_fate(register, tuning, radius_meters)
+    each_has_one_fate(register, telescope, policy)
   }
 
   claim every range in result.ranges { range.is_in_bounds(tuning, result.sources.size) }
   claim every range in result.ranges {
-    range.is_explained(tuning.guard.channels, tuning.band.channel_count)
+    range.is_explained(policy.guard.channels, tuning.band.channel_count)
   }
 
   claim flags.is_compact(result.ranges)
@@ -205,39 +222,41 @@ pub fn survey(register: [Transmitter], tuning: Tuning, radius_meters: Int) -> Su
     flags.widths_add_up(result.ranges, tuning.band.channel_count)
   }
 
-  sources = register.filter_map(transmitter => source_of(transmitter, tuning, radius_meters))
-  spoiled = flags.flag(tuning, sources.map(source => source.arrival()))
+  sources = register.filter_map(transmitter => source_of(transmitter, telescope, policy))
+  spoiled = flags.flag(telescope.tuning, policy.threshold, sources.map(source => source.arrival()))
   Survey {
-    ranges: flags.widen(spoiled, tuning.guard.channels, tuning.band.channel_count),
+    tuning: telescope.tuning,
+    policy,
+    ranges: flags.widen(spoiled, policy.guard.channels, telescope.tuning.band.channel_count),
     sources,
-    reviews: reviews_of(register, tuning, radius_meters),
-    inactive_count: register.count(each => judge(each, tuning, radius_meters) is :inactive),
-    too_far_count: register.count(each => judge(each, tuning, radius_meters) is :too_far),
-    too_weak_count: register.count(each => judge(each, tuning, radius_meters) is :too_weak),
+    reviews: reviews_of(register, telescope, policy),
+    inactive_count: register.count(each => judge(each, telescope, policy) is :inactive),
+    too_far_count: register.count(each => judge(each, telescope, policy) is :too_far),
+    too_weak_count: register.count(each => judge(each, telescope, policy) is :too_weak),
   }
 }
 
-fn source_of(transmitter: Transmitter, tuning: Tuning, radius_meters: Int) -> Source? {
-  :kept(emission, meters_away) = judge(transmitter, tuning, radius_meters) else return none
+fn source_of(transmitter: Transmitter, telescope: Receiver, policy: Policy) -> Source? {
+  :kept(emission, meters_away) = judge(transmitter, telescope, policy) else return none
   Source { transmitter, emission, meters_away }
 }
 
-fn reviews_of(register: [Transmitter], tuning: Tuning, radius_meters: Int) -> List<Review> {
+fn reviews_of(register: [Transmitter], telescope: Receiver, policy: Policy) -> List<Review> {
   claim result.count(review => not review.is_flagged)
-    == register.count(each => is_in_doubt(each, tuning, radius_meters))
+    == register.count(each => is_in_doubt(each, telescope, policy))
 
-  register.filter_map(transmitter => review_of(transmitter, tuning, radius_meters))
+  register.filter_map(transmitter => review_of(transmitter, telescope, policy))
 }
 
-fn review_of(transmitter: Transmitter, tuning: Tuning, radius_meters: Int) -> Review? {
-  claim (result is not none) == needs_review(transmitter, tuning, radius_meters)
+fn review_of(transmitter: Transmitter, telescope: Receiver, policy: Policy) -> Review? {
+  claim (result is not none) == needs_review(transmitter, telescope, policy)
   claim if result is some(review) {
     review.transmitter == transmitter
-      and review.has_right_channels(tuning)
-      and review.is_flagged == is_kept(transmitter, tuning, radius_meters)
+      and review.has_right_channels(telescope.tuning, policy)
+      and review.is_flagged == is_kept(transmitter, telescope, policy)
   }
 
-  is_flagged = match judge(transmitter, tuning, radius_meters) {
+  is_flagged = match judge(transmitter, telescope, policy) {
     :inactive | :too_far | :too_weak => return none
     :kept(_, _) if transmitter.bandwidth_doubt is none and transmitter.power_doubt is none =>
       return none
@@ -247,8 +266,9 @@ fn review_of(transmitter: Transmitter, tuning: Tuning, radius_meters: Int) -> Re
 
   channels = match transmitter.emission {
     :known(emission) => {
-      flags.flag(tuning, [Arrival { emission, level: transmitter.level }])
-        .map(range => range.channels)
+      flags.flag(telescope.tuning, policy.threshold, [
+        Arrival { emission, level: transmitter.level },
+      ]).map(range => range.channels)
     }
     :unknown(_) => List<Span>()
   }
@@ -277,39 +297,35 @@ pub fn Review.doubts(self) -> List<Doubt> {
 }
 
 // The level of the signal or harmonic that's behind a cause, if it's known and there's a threshold.
-pub fn Survey.level_of(self, cause: Cause, tuning: Tuning) -> Decibels? {
+pub fn Survey.level_of(self, cause: Cause) -> Decibels? {
   require cause.source < @sources.size
-  claim (result is none) == (@tenths_of(cause, tuning) is none)
-  claim if result is some(level) { @tenths_of(cause, tuning) == level.units }
+  claim (result is none) == (@tenths_of(cause) is none)
+  claim if result is some(level) { @tenths_of(cause) == level.units }
 
-  if tuning.threshold is none { return none }
+  if @policy.threshold is none { return none }
   own = try @sources[cause.source].transmitter.level
-  own - tuning.loss(cause.hit.route.harmonic)
+  own - @tuning.loss(cause.hit.route.harmonic)
 }
 
-spec fn Survey.tenths_of(self, cause: Cause, tuning: Tuning) -> Int? {
-  if tuning.threshold is none { return none }
+spec fn Survey.tenths_of(self, cause: Cause) -> Int? {
+  if @policy.threshold is none { return none }
   source = try @sources.get(cause.source)
   own = try source.transmitter.level
-  own.units - tuning.tenths_lost(cause.hit.route.harmonic)
+  own.units - @tuning.tenths_lost(cause.hit.route.harmonic)
 }
 
 // A source of unknown level may be the strongest, so it comes first. Where levels don't decide, the
 // likeliest has the lowest harmonic, then is direct and not folded, and then is the nearest.
-pub fn Survey.likeliest_first(self, range: FlaggedRange, tuning: Tuning) -> List<Cause> {
+pub fn Survey.likeliest_first(self, range: FlaggedRange) -> List<Cause> {
   require every cause in range.causes { cause.source < @sources.size }
   claim is_permutation(result, range.causes)
-  claim every i in 1..result.size { not @is_likelier(result[i], result[i - 1], tuning) }
+  claim every i in 1..result.size { not @is_likelier(result[i], result[i - 1]) }
 
   // With no levels to compare, the smaller key sorts faster.
-  if tuning.threshold is none { return range.causes.sorted_by(cause => @rank_in_tie(cause)) }
+  if @policy.threshold is none { return range.causes.sorted_by(cause => @rank_in_tie(cause)) }
 
   range.causes.sorted_by(cause => {
-    weakness = if @level_of(cause, tuning) is some(level) {
-      -i128(level.units)
-    } else {
-      i128.min_value()
-    }
+    weakness = if @level_of(cause) is some(level) { -i128(level.units) } else { i128.min_value() }
 
     (weakness, @rank_in_tie(cause))
   })
@@ -322,8 +338,8 @@ fn Survey.rank_in_tie(self, cause: Cause) -> (Int, Bool, Int, Int) {
   (route.harmonic, route.is_folded, @sources[cause.source].meters_away, cause.source)
 }
 
-spec fn Survey.is_likelier(self, cause: Cause, other: Cause, tuning: Tuning) -> Bool {
-  match (@tenths_of(cause, tuning), @tenths_of(other, tuning)) {
+spec fn Survey.is_likelier(self, cause: Cause, other: Cause) -> Bool {
+  match (@tenths_of(cause), @tenths_of(other)) {
     (none, some(_)) => return true
     (some(_), none) => return false
     (some(level), some(other_level)) if level != other_level => return level > other_level
@@ -344,13 +360,13 @@ pub fn Survey.flagged_count(self) -> Int {
 
 pub fn Survey.in_doubt_count(self) -> Int { @reviews.count(review => not review.is_flagged) }
 
-proof fn each_has_one_fate(register: [Transmitter], tuning: Tuning, radius_meters: Int) {
+proof fn each_has_one_fate(register: [Transmitter], telescope: Receiver, policy: Policy) {
   claim register.size
-    == register.count(each => is_kept(each, tuning, radius_meters))
-      + register.count(each => judge(each, tuning, radius_meters) is :inactive)
-      + register.count(each => judge(each, tuning, radius_meters) is :too_far)
-      + register.count(each => judge(each, tuning, radius_meters) is :too_weak)
-      + register.count(each => is_in_doubt(each, tuning, radius_meters))
+    == register.count(each => is_kept(each, telescope, policy))
+      + register.count(each => judge(each, telescope, policy) is :inactive)
+      + register.count(each => judge(each, telescope, policy) is :too_far)
+      + register.count(each => judge(each, telescope, policy) is :too_weak)
+      + register.count(each => is_in_doubt(each, telescope, policy))
 }
 
 // The five counts in a report add up to the rows in the table of frequencies.
@@ -359,15 +375,14 @@ pub proof fn every_row_is_counted(
   licenses: Licenses,
   sites: Sites,
   telescope: Receiver,
-  threshold: Decibels?,
+  policy: Policy,
   is_multiline: Bool,
 ) {
-  spec tuning = Tuning { ..telescope.tuning, threshold }
-  spec reads_power = threshold is not none
+  spec reads_power = policy.threshold is not none
   claim if transmitters.join(
     frequencies, licenses, sites, telescope.location, reads_power, is_multiline,
   ) returns register {
-    if survey(register, tuning, telescope.radius_meters) returns found {
+    if survey(register, telescope, policy) returns found {
       Table(frequencies, transmitters.columns_for(reads_power)).records().size
         == found.sources.size
           + found.inactive_count
@@ -381,28 +396,40 @@ pub proof fn every_row_is_counted(
 // Raising the threshold never flags a new channel, and nor does setting one.
 pub proof fn raising_flags_nothing_new(
   register: [Transmitter],
-  tuning: Tuning,
-  radius_meters: Int,
+  telescope: Receiver,
+  policy: Policy,
   raised: Decibels,
   channel: Int,
 ) {
-  require if tuning.threshold is some(threshold) { threshold <= raised }
-  claim if survey(register, tuning, radius_meters) returns before {
-    if survey(register, Tuning { ..tuning, threshold: raised }, radius_meters) returns after {
+  require if policy.threshold is some(threshold) { threshold <= raised }
+  claim if survey(register, telescope, policy) returns before {
+    if survey(register, telescope, Policy { ..policy, threshold: raised }) returns after {
       if flags.is_flagged(after.ranges, channel) { flags.is_flagged(before.ranges, channel) }
     }
   }
 
-  higher = Tuning { ..tuning, threshold: raised }
+  tuning = telescope.tuning
   prove every arrival: Arrival, route: Route, spoiled: Int {
-    if higher.spoils(arrival, route, spoiled) { tuning.spoils(arrival, route, spoiled) }
+    if tuning.spoils(arrival, raised, route, spoiled) {
+      tuning.spoils(arrival, policy.threshold, route, spoiled)
+    }
   }
 
-  prove if survey(register, tuning, radius_meters) returns before {
-    if survey(register, higher, radius_meters) returns after {
+  prove if survey(register, telescope, policy) returns before {
+    if survey(register, telescope, Policy { ..policy, threshold: raised }) returns after {
       every spoiled: Int {
-        if flags.is_spoiled(higher, after.sources.map(source => source.arrival()), spoiled) {
-          flags.is_spoiled(tuning, before.sources.map(source => source.arrival()), spoiled)
+        if flags.is_spoiled(
+          tuning,
+          raised,
+          after.sources.map(source => source.arrival()),
+          spoiled,
+        ) {
+          flags.is_spoiled(
+            tuning,
+            policy.threshold,
+            before.sources.map(source => source.arrival()),
+            spoiled,
+          )
         }
       }
     }
@@ -413,21 +440,23 @@ pub proof fn raising_flags_nothing_new(
 // and a level to compare with it. Even then, one that's strong enough loses nothing by folding.
 pub proof fn only_weak_signals_are_dropped(
   register: [Transmitter],
-  tuning: Tuning,
-  radius_meters: Int,
+  telescope: Receiver,
+  policy: Policy,
   transmitter: Transmitter,
   route: Route,
   channel: Int,
 ) {
-  require register.has(transmitter), is_active_and_near(transmitter, radius_meters)
-  require transmitter.emission is :known(emission) and tuning.overlaps(emission, route, channel)
-  claim if survey(register, tuning, radius_meters) returns found {
+  require register.has(transmitter), is_active_and_near(transmitter, telescope)
+  require transmitter.emission is :known(emission)
+    and telescope.tuning.overlaps(emission, route, channel)
+  claim if survey(register, telescope, policy) returns found {
     flags.is_flagged(found.ranges, channel)
-      or (tuning.threshold is some(threshold)
+      or (policy.threshold is some(threshold)
         and transmitter.level is some(level)
         and (level < threshold
-          or (route.harmonic > 1
-            and any loss in tuning.harmonic_losses { level.units - loss.units < threshold.units })))
+          or (route.harmonic > 1 and any loss in telescope.tuning.harmonic_losses {
+            level.units - loss.units < threshold.units
+          })))
   }
 }
 
@@ -435,23 +464,23 @@ pub proof fn only_weak_signals_are_dropped(
 // transmitters.
 pub proof fn a_guard_only_adds_neighbors(
   register: [Transmitter],
-  tuning: Tuning,
-  radius_meters: Int,
+  telescope: Receiver,
+  policy: Policy,
   guard: Guard,
   channel: Int,
 ) {
-  require tuning.guard.channels == 0
-  claim if survey(register, tuning, radius_meters) returns before {
-    if survey(register, Tuning { ..tuning, guard }, radius_meters) returns after {
+  require policy.guard.channels == 0
+  claim if survey(register, telescope, policy) returns before {
+    if survey(register, telescope, Policy { ..policy, guard }) returns after {
       flags.is_flagged(after.ranges, channel)
-        == (0 <= channel < tuning.band.channel_count and any flagged: Int {
+        == (0 <= channel < telescope.tuning.band.channel_count and any flagged: Int {
           flags.is_flagged(before.ranges, flagged) and (flagged - channel).abs() <= guard.channels
         })
     }
   }
 
-  claim if survey(register, tuning, radius_meters) returns before {
-    if survey(register, Tuning { ..tuning, guard }, radius_meters) returns after {
+  claim if survey(register, telescope, policy) returns before {
+    if survey(register, telescope, Policy { ..policy, guard }) returns after {
       (if flags.is_flagged(before.ranges, channel) { flags.is_flagged(after.ranges, channel) })
         and after.sources.size == before.sources.size
         and after.inactive_count == before.inactive_count

@@ -1,4 +1,6 @@
 import ./band { Band }
+import ./location { Location }
+import ./prediction { Harmonic }
 
 // It's active, exactly at the radius, and in channel 2.
 fn nearby() -> Transmitter {
@@ -15,17 +17,28 @@ fn nearby() -> Transmitter {
   }
 }
 
-fn plain_tuning() -> Tuning {
+fn telescope_with(highest_harmonic: Harmonic) -> Receiver {
   band = Band { start: 0, width: 100, channel_count: 10, order: :ascending, alignment: :edge }
-  Tuning { band, highest_harmonic: 1, passband: none }
+  Receiver {
+    location: Location { latitude: 10.0, longitude: 10.0 },
+    radius_meters: 1000,
+    tuning: Tuning { band, highest_harmonic, passband: none, harmonic_losses: [10] },
+  }
 }
 
-fn surveyed(transmitter: Transmitter, tuning: Tuning = plain_tuning()) -> Survey {
-  survey([transmitter], tuning, 1000)
+fn surveyed(transmitter: Transmitter) -> Survey {
+  survey([transmitter], telescope_with(highest_harmonic: 1), Policy {})
 }
 
-fn nothing() -> Survey {
+// A second harmonic counts from a level of -80.
+fn surveyed_with_threshold(register: [Transmitter]) -> Survey {
+  survey(register, telescope_with(highest_harmonic: 2), Policy { threshold: -90.0 })
+}
+
+// What `found` would be if it had no transmitters.
+fn emptied(found: Survey) -> Survey {
   Survey {
+    ..found,
     sources: [],
     ranges: [],
     reviews: [],
@@ -50,7 +63,7 @@ test "one that's too far or inactive is left out, whatever else is unknown" {
     is_active: :unknown(:gap("")),
   })
 
-  expect far == Survey { ..nothing(), too_far_count: 1 }
+  expect far == Survey { ..emptied(far), too_far_count: 1 }
 
   off = surveyed(Transmitter {
     ..nearby(),
@@ -58,7 +71,7 @@ test "one that's too far or inactive is left out, whatever else is unknown" {
     meters_away: :unknown(:gap("")),
   })
 
-  expect off == Survey { ..nothing(), inactive_count: 1 }
+  expect off == Survey { ..emptied(off), inactive_count: 1 }
 }
 
 test "one with no known location is reviewed, with the channels that it would spoil" {
@@ -76,11 +89,6 @@ test "one with no known bandwidth is both flagged and reviewed" {
   expect found.reviews == [Review { transmitter, channels: [channel_two], is_flagged: true }]
 }
 
-// A second harmonic counts from a level of -80.
-fn with_threshold() -> Tuning {
-  Tuning { ..plain_tuning(), highest_harmonic: 2, harmonic_losses: [10], threshold: -90.0 }
-}
-
 test "one that's too weak is left out, whatever else is unknown" {
   weak = Transmitter { ..nearby(), level: -90.1 }
   transmitter = each(
@@ -90,32 +98,34 @@ test "one that's too weak is left out, whatever else is unknown" {
     Transmitter { ..weak, bandwidth_doubt: Doubt.damage("") },
   )
 
-  expect surveyed(transmitter, with_threshold()) == Survey { ..nothing(), too_weak_count: 1 }
+  found = surveyed_with_threshold([transmitter])
+  expect found == Survey { ..emptied(found), too_weak_count: 1 }
 }
 
 test "a weak one that's inactive or too far is counted as that" {
   weak = Transmitter { ..nearby(), level: -90.1 }
-  expect surveyed(Transmitter { ..weak, is_active: :known(false) }, with_threshold())
-    == Survey { ..nothing(), inactive_count: 1 }
-  expect surveyed(Transmitter { ..weak, meters_away: :known(1001) }, with_threshold())
-    == Survey { ..nothing(), too_far_count: 1 }
+  off = surveyed_with_threshold([Transmitter { ..weak, is_active: :known(false) }])
+  expect off == Survey { ..emptied(off), inactive_count: 1 }
+
+  far = surveyed_with_threshold([Transmitter { ..weak, meters_away: :known(1001) }])
+  expect far == Survey { ..emptied(far), too_far_count: 1 }
 }
 
 test "a weak harmonic adds no channels to a review" {
   transmitter = Transmitter { ..nearby(), level: -90.0, is_active: :unknown(:gap("")) }
-  expect surveyed(transmitter, with_threshold()).reviews
+  expect surveyed_with_threshold([transmitter]).reviews
     == [Review { transmitter, channels: [channel_two], is_flagged: false }]
 }
 
 test "one with a damaged power is flagged with all its harmonics, and reviewed" {
   transmitter = Transmitter { ..nearby(), power_doubt: Doubt.damage("power") }
   channels = [channel_two, Span { low: 4, high: 5 }]
-  found = surveyed(transmitter, with_threshold())
+  found = surveyed_with_threshold([transmitter])
   expect found.ranges.map(range => range.channels) == channels
   expect found.reviews == [Review { transmitter, channels: copy channels[..], is_flagged: true }]
 
   both = Transmitter { ..transmitter, bandwidth_doubt: Doubt.gap("width") }
-  expect surveyed(both, with_threshold()).reviews[0].doubts() == [:gap("width"), :damage("power")]
+  expect surveyed_with_threshold([both]).reviews[0].doubts() == [:gap("width"), :damage("power")]
 }
 
 test "sources of unknown level come first, then the strongest, and ties go by route and distance" {
@@ -128,9 +138,9 @@ test "sources of unknown level come first, then the strongest, and ties go by ro
     low,
   ]
 
-  found = survey(register, with_threshold(), 1000)
-  ranked = found.likeliest_first(found.ranges[0], with_threshold())
-  expect ranked.map(cause => (Int(cause.source), found.level_of(cause, with_threshold()))) == [
+  found = surveyed_with_threshold(register)
+  ranked = found.likeliest_first(found.ranges[0])
+  expect ranked.map(cause => (Int(cause.source), found.level_of(cause))) == [
     (4, none),
     (4, none),
     (3, -60.0),

@@ -3,27 +3,28 @@ import printf
 import time { Date }
 import ./flags { Cause, FlaggedRange }
 import ./hertz { in_megahertz }
-import ./prediction { Route, Tuning }
+import ./policy { Policy }
+import ./prediction { Route }
 import ./span { Span }
 import ./survey { Review, Survey }
 import ./transmitters { Transmitter }
 
-pub fn write(found: Survey, tuning: Tuning, day: Date, max_sources: Int) -> Text {
+pub fn write(found: Survey, day: Date, max_sources: Int) -> Text {
+  Policy { threshold, guard } = found.policy
   ranges = found.ranges.size.with_noun("range", "ranges")
-  var report = "Ignore {found.flagged_count()} of {tuning.band.channel_count} channels on {day}, in {ranges}.\n"
+  var report = "Ignore {found.flagged_count()} of {found.tuning.band.channel_count} channels "
+  report.add("on {day}, in {ranges}.\n")
   report.add("Transmitters: {found.sources.size} kept, {found.inactive_count} inactive, ")
   report.add("{found.too_far_count} too far, ")
-  if tuning.threshold is not none { report.add("{found.too_weak_count} too weak, ") }
+  if threshold is not none { report.add("{found.too_weak_count} too weak, ") }
   report.add("{found.in_doubt_count()} in doubt.\n")
-  if tuning.threshold is some(threshold) { report.add("Threshold: {threshold} dBW/m2.\n") }
-  if tuning.guard.channels > 0 {
-    noun = if tuning.guard.channels == 1 { "channel" } else { "channels" }
-    report.add("Guard: {tuning.guard} {noun} on each side.\n")
+  if threshold is some(weakest) { report.add("Threshold: {weakest} dBW/m2.\n") }
+  if guard.channels > 0 {
+    noun = if guard.channels == 1 { "channel" } else { "channels" }
+    report.add("Guard: {guard} {noun} on each side.\n")
   }
 
-  for range in found.ranges {
-    report.add(describe_range(found, range, tuning, max_sources))
-  }
+  for range in found.ranges { report.add(describe_range(found, range, max_sources)) }
 
   if not found.reviews.is_empty() { report.add("\n{write_reviews(found)}") }
   report
@@ -41,28 +42,26 @@ fn channel_range(span: Span) -> Text {
   if span.low == span.high { "{span.low}" } else { "{span.low}-{span.high}" }
 }
 
-fn describe_range(found: Survey, range: FlaggedRange, tuning: Tuning, max_sources: Int) -> Text {
-  edges = tuning.band.frequencies_of(range.channels)
+fn describe_range(found: Survey, range: FlaggedRange, max_sources: Int) -> Text {
+  edges = found.tuning.band.frequencies_of(range.channels)
   var text = "\n{channel_range(range.channels)}"
   text.add(" ({in_megahertz(edges.low)} to {in_megahertz(edges.high)} MHz)\n")
 
-  causes = found.likeliest_first(range, tuning)
-  for cause in causes.first_items(max_sources) {
-    text.add("  {describe_cause(found, cause, tuning)}\n")
-  }
+  causes = found.likeliest_first(range)
+  for cause in causes.first_items(max_sources) { text.add("  {describe_cause(found, cause)}\n") }
 
   if causes.size > max_sources { text.add("  and {causes.size - max_sources} more\n") }
   text
 }
 
-fn describe_cause(found: Survey, cause: Cause, tuning: Tuning) -> Text {
+fn describe_cause(found: Survey, cause: Cause) -> Text {
   source = found.sources[cause.source]
   kilometers = (F64(source.meters_away) / 1000.0).to_fixed(1)
   how = "{channel_range(cause.hit.channels)} {describe_route(cause.hit.route)}"
   line = "{how}: {describe_transmitter(source.transmitter)}, {kilometers} km"
-  if tuning.threshold is none { return line }
+  if found.policy.threshold is none { return line }
 
-  level = found.level_of(cause, tuning) else return "{line}, level unknown"
+  level = found.level_of(cause) else return "{line}, level unknown"
   "{line}, {level} dBW/m2"
 }
 
