@@ -60,10 +60,10 @@ fn load_register(options: Options, telescope: Receiver, day: Date) -> List<Trans
   all_licenses =
     load(options.licenses, text => licenses.parse(text, day, options.is_multiline(:licenses)))
 
-  reads_power = options.threshold is not none
+  threshold = options.threshold
   load(options.frequencies, text => {
     is_multiline = options.is_multiline(:frequencies)
-    transmitters.join(text, all_licenses, all_sites, telescope.location, reads_power, is_multiline)
+    transmitters.join(text, all_licenses, all_sites, telescope.location, threshold, is_multiline)
   })
 }
 

@@ -378,12 +378,11 @@ pub proof fn every_row_is_counted(
   policy: Policy,
   is_multiline: Bool,
 ) {
-  spec reads_power = policy.threshold is not none
   claim if transmitters.join(
-    frequencies, licenses, sites, telescope.location, reads_power, is_multiline,
+    frequencies, licenses, sites, telescope.location, policy.threshold, is_multiline,
   ) returns register {
     if survey(register, telescope, policy) returns found {
-      Table(frequencies, transmitters.columns_for(reads_power)).records().size
+      Table(frequencies, transmitters.columns_for(policy.threshold)).records().size
         == found.sources.size
           + found.inactive_count
           + found.too_far_count

@@ -25,13 +25,14 @@ pub data Transmitter {
   power_doubt: Doubt? = none,  // A power that's blank or zero raises none.
 } where level is none or (meters_away is :known(_) and power_doubt is none)
 
-pub fn columns_for(reads_power: Bool) -> Columns {
+// The columns of power are ignored unless there's a threshold.
+pub fn columns_for(threshold: Decibels?) -> Columns {
   var wanted = Columns {
     required: ["license_id", "site_id", "frequency", "bandwidth"],
     optional: ["frequency_unit", "bandwidth_unit"],
   }
 
-  if reads_power {
+  if threshold is not none {
     wanted.required.push("power")
     wanted.optional.push("power_unit")
   }
@@ -83,17 +84,16 @@ pub spec fn Transmitter.has_site(self, site: Site, telescope: Location) -> Bool 
 
 pub spec fn Transmitter.ignores_power(self) -> Bool { @level is none and @power_doubt is none }
 
-// The columns of power are ignored unless `reads_power` is true.
 pub fn join(
   text: Str,
   licenses: Licenses,
   sites: Sites,
   telescope: Location,
-  reads_power: Bool = false,
+  threshold: Decibels? = none,
   is_multiline: Bool = false,
 ) -> List<Transmitter> {
   // Each row becomes exactly one transmitter, whatever is wrong with its cells.
-  spec records = Table(text, columns_for(reads_power)).records()
+  spec records = Table(text, columns_for(threshold)).records()
   claim if succeeds {
     result.size == records.size and every at, each in result { each.comes_from(records[at]) }
   }
@@ -108,7 +108,7 @@ pub fn join(
     }
   }
 
-  claim if succeeds and not reads_power {
+  claim if succeeds and threshold is none {
     every each in result { each.ignores_power() }
   }
 
@@ -117,13 +117,13 @@ pub fn join(
   }
 
   var joined = List<Transmitter>()
-  source = Table(text, columns_for(reads_power))
+  source = Table(text, columns_for(threshold))
   var rows = source.rows(is_multiline)
   loop {
     invariant joined.size <= records.size and rows.remaining() == records[joined.size..]
 
     if not rows.next() { break }
-    joined.push(transmitter_in(rows.current(), licenses, sites, telescope, reads_power))
+    joined.push(transmitter_in(rows.current(), licenses, sites, telescope, threshold))
   }
 
   if joined.is_empty() { fail Unusable { message: "it has no rows below its header" } }
@@ -135,12 +135,12 @@ fn transmitter_in(
   licenses: Licenses,
   sites: Sites,
   telescope: Location,
-  reads_power: Bool,
+  threshold: Decibels?,
 ) -> Transmitter {
   claim result.comes_from(row.record())
   claim result.has_license(licenses.find(result.license_id))
   claim result.has_site(sites.find(result.site_id), telescope)
-  claim reads_power or result.ignores_power()
+  claim if threshold is none { result.ignores_power() }
 
   license = licenses.find(row.cell("license_id"))
   site = sites.find(row.cell("site_id"))
@@ -150,7 +150,12 @@ fn transmitter_in(
     :unknown(doubt) => :unknown(doubt)
   }
 
-  (own_level, power_doubt) = if reads_power { level_in(row, meters_away) } else { (none, none) }
+  (own_level, power_doubt) = if threshold is none {
+    (none, none)
+  } else {
+    level_in(row, meters_away)
+  }
+
   Transmitter {
     line: row.line,
     license_id: row.cell("license_id"),

@@ -3,18 +3,18 @@ import time { Date }
 fn joined(row: Str) -> Transmitter {
   only_row_of(
     "license_id,site_id,frequency,frequency_unit,bandwidth,bandwidth_unit\n{row}\n",
-    false,
+    threshold: none,
   )
 }
 
-fn only_row_of(text: Str, reads_power: Bool) -> Transmitter {
+fn only_row_of(text: Str, threshold: Decibels?) -> Transmitter {
   day = Date.of(2027, 1, 8) else panic("that's a date")
   all = join(
     text,
     licenses.parse("license_id,holder,status\nL0,Old,expired\nL1,Radio One,active\n", day),
     sites.parse("site_id,name,latitude,longitude\nS0,Lost,,\nS1,Hill,50,10\n"),
     Location { latitude: 49.0, longitude: 10.0 },
-    reads_power,
+    threshold,
   )
 
   all[0]
@@ -65,9 +65,9 @@ test "a bandwidth above the limit is refused for that, even if it also reaches b
 }
 
 // The headings and the cells come after those of a sound signal.
-fn powered(headings: Str, cells: Str, reads_power: Bool = true) -> (Decibels?, Doubt?) {
+fn powered(headings: Str, cells: Str, threshold: Decibels? = -150.0) -> (Decibels?, Doubt?) {
   text = "license_id,frequency,bandwidth,{headings}\nL1,1 MHz,1 kHz,{cells}\n"
-  transmitter = only_row_of(text, reads_power)
+  transmitter = only_row_of(text, threshold)
   (transmitter.level, transmitter.power_doubt)
 }
 
@@ -90,13 +90,13 @@ test "the columns of power are checked only if they're read" {
   )
 
   expect powered(headings, cells) fails Unusable { message: complaint } and complaint == message
-  expect powered(headings, cells, reads_power: false) == (none, none)
+  expect powered(headings, cells, threshold: none) == (none, none)
 }
 
 test "a second header has to name power too, if that's read" {
   cells = "S1,1 kW\nlicense_id,site_id,frequency,bandwidth"
   message = "line 3: a second header, but a table can only have one"
   expect powered("site_id,power", "{cells},power") fails Unusable { message }
-  expect powered("site_id,power", "{cells},note", reads_power: false) fails Unusable { message }
+  expect powered("site_id,power", "{cells},note", threshold: none) fails Unusable { message }
   expect powered("site_id,power", "{cells},note") == (-81.9, none)
 }
