@@ -4,6 +4,7 @@ import time { Date }
 import ./flags { Cause, FlaggedRange }
 import ./guard { Guard }
 import ./level { Decibels }
+import ./ranking
 import ./span { Span }
 import ./survey { Review, Survey }
 import ./transmitters { Transmitter }
@@ -89,7 +90,7 @@ fn channels_in(span: Span) -> Channels { Channels { first: span.low, last: span.
 
 fn range_entry(found: Survey, range: FlaggedRange, max_sources: Int) -> RangeEntry {
   edges = found.tuning.band.frequencies_of(range.channels)
-  causes = found.likeliest_first(range)
+  causes = ranking.likeliest_first(found, range)
   RangeEntry {
     channels: channels_in(range.channels),
     low_hz: edges.low,
@@ -104,7 +105,7 @@ fn source_entry(found: Survey, cause: Cause) -> SourceEntry {
     channels: channels_in(cause.hit.channels),
     harmonic: cause.hit.route.harmonic,
     folded: cause.hit.route.is_folded,
-    level_dbw_m2: found.level_of(cause),
+    level_dbw_m2: ranking.level_of(found, cause),
     transmitter: transmitter_entry(found.sources[cause.source].transmitter),
   }
 }

@@ -3,7 +3,7 @@ part proofs/survey
 
 import ./delimited { Table }
 import ./fact { Doubt }
-import ./flags { Cause, FlaggedRange }
+import ./flags { FlaggedRange }
 import ./guard { Guard }
 import ./level { Decibels }
 import ./licenses { Licenses }
@@ -296,64 +296,6 @@ pub fn Review.doubts(self) -> List<Doubt> {
   if @transmitter.bandwidth_doubt is some(doubt) { doubts.push(doubt) }
   if @transmitter.power_doubt is some(doubt) { doubts.push(doubt) }
   doubts
-}
-
-// The level of the signal or harmonic that's behind a cause, if it's known and there's a threshold.
-pub fn Survey.level_of(self, cause: Cause) -> Decibels? {
-  require cause.source < @sources.size
-  claim (result is none) == (@tenths_of(cause) is none)
-  claim if result is some(level) { @tenths_of(cause) == level.units }
-
-  if @policy.threshold is none { return none }
-  own = try @sources[cause.source].transmitter.level
-  own - @tuning.loss(cause.hit.route.harmonic)
-}
-
-spec fn Survey.tenths_of(self, cause: Cause) -> Int? {
-  if @policy.threshold is none { return none }
-  source = try @sources.get(cause.source)
-  own = try source.transmitter.level
-  own.units - @tuning.tenths_lost(cause.hit.route.harmonic)
-}
-
-// A source of unknown level may be the strongest, so it comes first. Where levels don't decide, the
-// likeliest has the lowest harmonic, then is direct and not folded, and then is the nearest.
-pub fn Survey.likeliest_first(self, range: FlaggedRange) -> List<Cause> {
-  require every cause in range.causes { cause.source < @sources.size }
-  claim is_permutation(result, range.causes)
-  claim every i in 1..result.size { not @is_likelier(result[i], result[i - 1]) }
-
-  // With no levels to compare, the smaller key sorts faster.
-  if @policy.threshold is none { return range.causes.sorted_by(cause => @rank_in_tie(cause)) }
-
-  range.causes.sorted_by(cause => {
-    weakness = if @level_of(cause) is some(level) { -i128(level.units) } else { i128.min_value() }
-
-    (weakness, @rank_in_tie(cause))
-  })
-}
-
-fn Survey.rank_in_tie(self, cause: Cause) -> (Int, Bool, Int, Int) {
-  require cause.source < @sources.size
-
-  route = cause.hit.route
-  (route.harmonic, route.is_folded, @sources[cause.source].meters_away, cause.source)
-}
-
-spec fn Survey.is_likelier(self, cause: Cause, other: Cause) -> Bool {
-  match (@tenths_of(cause), @tenths_of(other)) {
-    (none, some(_)) => return true
-    (some(_), none) => return false
-    (some(level), some(other_level)) if level != other_level => return level > other_level
-    else => {}
-  }
-
-  route = cause.hit.route
-  if route.harmonic != other.hit.route.harmonic { return route.harmonic < other.hit.route.harmonic }
-  if route.is_folded != other.hit.route.is_folded { return not route.is_folded }
-  @sources.get(cause.source) is some(source)
-    and @sources.get(other.source) is some(other_source)
-    and source.meters_away < other_source.meters_away
 }
 
 pub fn Survey.flagged_count(self) -> Int {

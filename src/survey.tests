@@ -3,7 +3,7 @@ import ./location { Location }
 import ./prediction { Harmonic }
 
 // It's active, exactly at the radius, and in channel 2.
-fn nearby() -> Transmitter {
+pub fn nearby() -> Transmitter {
   Transmitter {
     line: 2,
     license_id: "L1",
@@ -31,7 +31,7 @@ fn surveyed(transmitter: Transmitter) -> Survey {
 }
 
 // A second harmonic counts from a level of -80.
-fn surveyed_with_threshold(register: [Transmitter]) -> Survey {
+pub fn surveyed_with_threshold(register: [Transmitter]) -> Survey {
   survey(register, telescope_with(highest_harmonic: 2), Policy { threshold: -90.0 })
 }
 
@@ -56,7 +56,7 @@ test "a transmitter exactly at the radius is near enough" {
   expect found.reviews.is_empty()
 }
 
-test "one that's too far or inactive is left out, whatever else is unknown" {
+test "a transmitter that's too far or inactive is left out, whatever else is unknown" {
   far = surveyed(Transmitter {
     ..nearby(),
     meters_away: :known(1001),
@@ -74,7 +74,7 @@ test "one that's too far or inactive is left out, whatever else is unknown" {
   expect off == Survey { ..emptied(off), inactive_count: 1 }
 }
 
-test "one with no known location is reviewed, with the channels that it would spoil" {
+test "a transmitter with no known location is reviewed, with the channels that it would spoil" {
   transmitter = Transmitter { ..nearby(), meters_away: :unknown(:gap("lost")) }
   found = surveyed(transmitter)
   expect found.ranges.is_empty()
@@ -82,14 +82,14 @@ test "one with no known location is reviewed, with the channels that it would sp
   expect found.reviews[0].doubts() == [:gap("lost")]
 }
 
-test "one with no known bandwidth is both flagged and reviewed" {
+test "a transmitter with no known bandwidth is both flagged and reviewed" {
   transmitter = Transmitter { ..nearby(), bandwidth_doubt: Doubt.gap("blank") }
   found = surveyed(transmitter)
   expect found.ranges.map(range => range.channels) == [channel_two]
   expect found.reviews == [Review { transmitter, channels: [channel_two], is_flagged: true }]
 }
 
-test "one that's too weak is left out, whatever else is unknown" {
+test "a transmitter that's too weak is left out, whatever else is unknown" {
   weak = Transmitter { ..nearby(), level: -90.1 }
   transmitter = each(
     weak,
@@ -102,7 +102,7 @@ test "one that's too weak is left out, whatever else is unknown" {
   expect found == Survey { ..emptied(found), too_weak_count: 1 }
 }
 
-test "a weak one that's inactive or too far is counted as that" {
+test "a weak transmitter that's inactive or too far is counted as that" {
   weak = Transmitter { ..nearby(), level: -90.1 }
   off = surveyed_with_threshold([Transmitter { ..weak, is_active: :known(false) }])
   expect off == Survey { ..emptied(off), inactive_count: 1 }
@@ -117,7 +117,7 @@ test "a weak harmonic adds no channels to a review" {
     == [Review { transmitter, channels: [channel_two], is_flagged: false }]
 }
 
-test "one with a damaged power is flagged with all its harmonics, and reviewed" {
+test "a transmitter with a damaged power is flagged with all its harmonics, and reviewed" {
   transmitter = Transmitter { ..nearby(), power_doubt: Doubt.damage("power") }
   channels = [channel_two, Span { low: 4, high: 5 }]
   found = surveyed_with_threshold([transmitter])
@@ -126,28 +126,4 @@ test "one with a damaged power is flagged with all its harmonics, and reviewed" 
 
   both = Transmitter { ..transmitter, bandwidth_doubt: Doubt.gap("width") }
   expect surveyed_with_threshold([both]).reviews[0].doubts() == [:gap("width"), :damage("power")]
-}
-
-test "sources of unknown level come first, then the strongest, and ties go by route and distance" {
-  low = Transmitter { ..nearby(), emission: :known(Emission { center: 13, bandwidth: 0 }) }
-  register = [
-    Transmitter { ..nearby(), level: -85.0 },
-    Transmitter { ..low, level: -75.0 },
-    Transmitter { ..nearby(), level: -85.0, meters_away: :known(999) },
-    Transmitter { ..low, level: -60.0 },
-    low,
-  ]
-
-  found = surveyed_with_threshold(register)
-  ranked = found.likeliest_first(found.ranges[0])
-  expect ranked.map(cause => (Int(cause.source), found.level_of(cause))) == [
-    (4, none),
-    (4, none),
-    (3, -60.0),
-    (3, -70.0),
-    (1, -75.0),
-    (2, -85.0),
-    (0, -85.0),
-    (1, -85.0),
-  ]
 }

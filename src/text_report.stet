@@ -5,6 +5,7 @@ import ./flags { Cause, FlaggedRange }
 import ./hertz { in_megahertz }
 import ./policy { Policy }
 import ./prediction { Route }
+import ./ranking
 import ./span { Span }
 import ./survey { Review, Survey }
 import ./transmitters { Transmitter }
@@ -47,7 +48,7 @@ fn describe_range(found: Survey, range: FlaggedRange, max_sources: Int) -> Text 
   var text = "\n{channel_range(range.channels)}"
   text.add(" ({in_megahertz(edges.low)} to {in_megahertz(edges.high)} MHz)\n")
 
-  causes = found.likeliest_first(range)
+  causes = ranking.likeliest_first(found, range)
   for cause in causes.first_items(max_sources) { text.add("  {describe_cause(found, cause)}\n") }
 
   if causes.size > max_sources { text.add("  and {causes.size - max_sources} more\n") }
@@ -61,7 +62,7 @@ fn describe_cause(found: Survey, cause: Cause) -> Text {
   line = "{how}: {describe_transmitter(source.transmitter)}, {kilometers} km"
   if found.policy.threshold is none { return line }
 
-  level = found.level_of(cause) else return "{line}, level unknown"
+  level = ranking.level_of(found, cause) else return "{line}, level unknown"
   "{line}, {level} dBW/m2"
 }
 
