@@ -4,8 +4,8 @@ part proofs/survey
 import ./delimited { Table }
 import ./fact { Doubt }
 import ./fate {
-  has_unknowns, is_active_and_near, is_in_doubt, is_inactive_or_far, is_kept, is_ruled_out, is_weak,
-  judge, needs_review,
+  has_unknowns, is_active_and_near, is_in_doubt, is_inactive_or_far, is_kept, is_weak, judge,
+  needs_review,
 }
 import ./flags { FlaggedRange }
 import ./guard { Guard }
@@ -41,95 +41,23 @@ pub data Survey {
   too_weak_count: Int,
 }
 
-pub spec fn would_spoil(
-  transmitter: Transmitter,
-  tuning: Tuning,
-  policy: Policy,
-  channel: Int,
-) -> Bool {
-  transmitter.emission is :known(emission) and any route: Route {
-    tuning.spoils(Arrival { emission, level: transmitter.level }, policy.threshold, route, channel)
-  }
-}
-
-// A review lists just the channels that its transmitter would spoil, as compact ranges.
-pub spec fn Review.has_right_channels(self, tuning: Tuning, policy: Policy) -> Bool {
-  (every i in 1..@channels.size { @channels[i - 1].high + 1 < @channels[i].low })
-    and every channel: Int {
-      (any span in @channels { span.has(channel) })
-        == would_spoil(@transmitter, tuning, policy, channel)
-    }
-}
-
 pub fn survey(register: [Transmitter], telescope: Receiver, policy: Policy) -> Survey {
-  spec tuning = telescope.tuning
-  claim result.tuning == tuning and result.policy == policy
-
   // Whatever an active transmitter nearby spoils is flagged, so to drop a weak one loses nothing.
   claim every transmitter in register {
-    if is_active_and_near(transmitter, telescope) and transmitter.emission is :known(emission) {
-      every route: Route, channel: Int {
-        if tuning.spoils(
-          Arrival { emission, level: transmitter.level },
-          policy.threshold,
-          route,
-          channel,
-        ) {
-          flags.is_flagged(result.ranges, channel)
-        }
+    every channel: Int {
+      if is_active_and_near(transmitter, telescope)
+          and would_spoil(transmitter, telescope.tuning, policy, channel) {
+        flags.is_flagged(result.ranges, channel)
       }
     }
   }
 
-  // Nothing else is: a flag comes from a source or its guard, and each source is such a
-  // transmitter.
-  claim every channel: Int {
-    flags.is_flagged(result.ranges, channel)
-      == flags.is_given_up(tuning, policy, result.sources.map(source => source.arrival()), channel)
-  }
-
-  claim every source in result.sources {
-    register.has(source.transmitter)
-      and is_active_and_near(source.transmitter, telescope)
-      and source.transmitter.emission == :known(source.emission)
-      and source.transmitter.meters_away == :known(source.meters_away)
-      and source.arrival().emission == source.emission
-      and source.arrival().level == source.transmitter.level
-  }
-
-  // Each of them is a source once, in the register's order.
-  claim result.sources.map(source => source.transmitter)
-    == register.filter(transmitter => is_kept(transmitter, telescope, policy))
-
-  // A range's causes point at the right sources.
-  claim every at, source in result.sources {
-    every route: Route, channel: Int {
-      flags.traces(result.ranges, at, route, channel)
-        == tuning.spoils(source.arrival(), policy.threshold, route, channel)
-    }
-  }
-
-  // A transmitter with no known location, or any other hole, is reviewed unless it's ruled out.
-  claim every transmitter in register {
-    if has_unknowns(transmitter) and not is_ruled_out(transmitter, telescope, policy) {
-      any review in result.reviews { review.transmitter == transmitter }
-    }
-  }
-
-  // No threshold can rule out one whose location is unknown, unless it's inactive anyway.
+  // A transmitter with no known location is listed for review, unless it's inactive anyway. No
+  // threshold can rule it out.
   claim every transmitter in register {
     if transmitter.meters_away is :unknown(_) and transmitter.is_active is not :known(false) {
       any review in result.reviews { review.transmitter == transmitter }
     }
-  }
-
-  // Nobody else is reviewed, and nobody twice.
-  claim result.reviews.map(review => review.transmitter)
-    == register.filter(transmitter => needs_review(transmitter, telescope, policy))
-
-  claim every review in result.reviews {
-    review.has_right_channels(telescope.tuning, policy)
-      and review.is_flagged == is_kept(review.transmitter, telescope, policy)
   }
 
   // Nobody who trusts a review's mark is left with a spoiled channel.
@@ -141,18 +69,6 @@ pub fn survey(register: [Transmitter], telescope: Receiver, policy: Policy) -> S
     }
   }
 
-  // One that's both inactive and too far counts as inactive.
-  claim result.inactive_count == register.count(each => each.is_active is :known(false))
-  claim result.too_far_count == register.count(each => {
-    is_inactive_or_far(each, telescope) and each.is_active is not :known(false)
-  })
-
-  claim result.too_weak_count == register.count(each => {
-    is_weak(each, policy) and not is_inactive_or_far(each, telescope)
-  })
-
-  claim result.in_doubt_count() == register.count(each => is_in_doubt(each, telescope, policy))
-
   // No transmitter vanishes, and none is counted twice.
   claim register.size
       == result.sources.size
@@ -163,24 +79,22 @@ pub fn survey(register: [Transmitter], telescope: Receiver, policy: Policy) -> S
     each_has_one_fate(register, telescope, policy)
   }
 
-  claim every range in result.ranges { range.is_in_bounds(tuning, result.sources.size) }
-  claim every range in result.ranges {
-    range.is_explained(policy.guard.channels, tuning.band.channel_count)
+  // The rest say exactly what each part of the result is.
+  claim result.tuning == telescope.tuning and result.policy == policy
+  claim are_right_sources(result.sources, register, telescope, policy)
+  claim are_right_ranges(result.ranges, result.sources, telescope.tuning, policy)
+  claim are_right_reviews(result.reviews, register, telescope, policy)
+  claim result.has_right_counts(register, telescope, policy)
+  spec channel_count = telescope.tuning.band.channel_count
+  claim result.flagged_count() == flags.count_flagged(result.ranges, channel_count) by {
+    flags.widths_add_up(result.ranges, channel_count)
   }
 
-  claim flags.is_compact(result.ranges)
-
-  // The number of channels to ignore counts each flagged channel once.
-  claim result.flagged_count() == flags.count_flagged(result.ranges, tuning.band.channel_count) by {
-    flags.widths_add_up(result.ranges, tuning.band.channel_count)
-  }
-
-  sources = register.filter_map(transmitter => source_of(transmitter, telescope, policy))
-  spoiled = flags.flag(telescope.tuning, policy.threshold, sources.map(source => source.arrival()))
+  sources = sources_of(register, telescope, policy)
   Survey {
     tuning: telescope.tuning,
     policy,
-    ranges: flags.widen(spoiled, policy.guard.channels, telescope.tuning.band.channel_count),
+    ranges: ranges_of(sources, telescope.tuning, policy),
     sources,
     reviews: reviews_of(register, telescope, policy),
     inactive_count: register.count(each => judge(each, telescope, policy) is :inactive),
@@ -189,12 +103,27 @@ pub fn survey(register: [Transmitter], telescope: Receiver, policy: Policy) -> S
   }
 }
 
+fn sources_of(register: [Transmitter], telescope: Receiver, policy: Policy) -> List<Source> {
+  claim are_right_sources(result, register, telescope, policy)
+  claim result.size == register.count(each => is_kept(each, telescope, policy))
+
+  register.filter_map(transmitter => source_of(transmitter, telescope, policy))
+}
+
 fn source_of(transmitter: Transmitter, telescope: Receiver, policy: Policy) -> Source? {
   :kept(emission, meters_away) = judge(transmitter, telescope, policy) else return none
   Source { transmitter, emission, meters_away }
 }
 
+fn ranges_of(sources: [Source], tuning: Tuning, policy: Policy) -> List<FlaggedRange> {
+  claim are_right_ranges(result, sources, tuning, policy)
+
+  spoiled = flags.flag(tuning, policy.threshold, sources.map(source => source.arrival()))
+  flags.widen(spoiled, policy.guard.channels, tuning.band.channel_count)
+}
+
 fn reviews_of(register: [Transmitter], telescope: Receiver, policy: Policy) -> List<Review> {
+  claim are_right_reviews(result, register, telescope, policy)
   claim result.count(review => not review.is_flagged)
     == register.count(each => is_in_doubt(each, telescope, policy))
 
@@ -219,9 +148,8 @@ fn review_of(transmitter: Transmitter, telescope: Receiver, policy: Policy) -> R
 
   channels = match transmitter.emission {
     :known(emission) => {
-      flags.flag(telescope.tuning, policy.threshold, [
-        Arrival { emission, level: transmitter.level },
-      ]).map(range => range.channels)
+      arrival = Arrival { emission, level: transmitter.level }
+      flags.flag(telescope.tuning, policy.threshold, [arrival]).map(range => range.channels)
     }
     :unknown(_) => List<Span>()
   }
@@ -254,3 +182,100 @@ pub fn Survey.flagged_count(self) -> Int {
 }
 
 pub fn Survey.in_doubt_count(self) -> Int { @reviews.count(review => not review.is_flagged) }
+
+// The rest of this file spells out the claims on `survey`.
+
+// Each transmitter that's kept is a source once, in the register's order.
+pub spec fn are_right_sources(
+  sources: [Source],
+  register: [Transmitter],
+  telescope: Receiver,
+  policy: Policy,
+) -> Bool {
+  sources.map(source => source.transmitter)
+      == register.filter(transmitter => is_kept(transmitter, telescope, policy))
+    and every source in sources {
+      register.has(source.transmitter)
+        and is_active_and_near(source.transmitter, telescope)
+        and source.transmitter.emission == :known(source.emission)
+        and source.transmitter.meters_away == :known(source.meters_away)
+        and source.arrival().emission == source.emission
+        and source.arrival().level == source.transmitter.level
+    }
+}
+
+// Every flag comes from a source or its guard, and a range's causes point at the right sources.
+pub spec fn are_right_ranges(
+  ranges: [FlaggedRange],
+  sources: [Source],
+  tuning: Tuning,
+  policy: Policy,
+) -> Bool {
+  arrivals = sources.map(source => source.arrival())
+  flags.is_compact(ranges)
+    and (every channel: Int {
+      flags.is_flagged(ranges, channel) == flags.is_given_up(tuning, policy, arrivals, channel)
+    })
+    and (every at, source in sources {
+      every route: Route, channel: Int {
+        flags.traces(ranges, at, route, channel)
+          == tuning.spoils(source.arrival(), policy.threshold, route, channel)
+      }
+    })
+    and every range in ranges {
+      range.is_in_bounds(tuning, sources.size)
+        and range.is_explained(policy.guard.channels, tuning.band.channel_count)
+    }
+}
+
+// A transmitter with any unknown is reviewed once, unless it's ruled out, and no other is.
+pub spec fn are_right_reviews(
+  reviews: [Review],
+  register: [Transmitter],
+  telescope: Receiver,
+  policy: Policy,
+) -> Bool {
+  reviews.map(review => review.transmitter)
+      == register.filter(transmitter => needs_review(transmitter, telescope, policy))
+    and every review in reviews {
+      review.has_right_channels(telescope.tuning, policy)
+        and review.is_flagged == is_kept(review.transmitter, telescope, policy)
+    }
+}
+
+pub spec fn would_spoil(
+  transmitter: Transmitter,
+  tuning: Tuning,
+  policy: Policy,
+  channel: Int,
+) -> Bool {
+  transmitter.emission is :known(emission) and any route: Route {
+    tuning.spoils(Arrival { emission, level: transmitter.level }, policy.threshold, route, channel)
+  }
+}
+
+// A review lists just the channels that its transmitter would spoil, as compact ranges.
+pub spec fn Review.has_right_channels(self, tuning: Tuning, policy: Policy) -> Bool {
+  (every i in 1..@channels.size { @channels[i - 1].high + 1 < @channels[i].low })
+    and every channel: Int {
+      (any span in @channels { span.has(channel) })
+        == would_spoil(@transmitter, tuning, policy, channel)
+    }
+}
+
+// One that's both inactive and too far counts as inactive.
+pub spec fn Survey.has_right_counts(
+  self,
+  register: [Transmitter],
+  telescope: Receiver,
+  policy: Policy,
+) -> Bool {
+  @inactive_count == register.count(each => each.is_active is :known(false))
+    and @too_far_count == register.count(each => {
+      is_inactive_or_far(each, telescope) and each.is_active is not :known(false)
+    })
+    and @too_weak_count == register.count(each => {
+      is_weak(each, policy) and not is_inactive_or_far(each, telescope)
+    })
+    and @in_doubt_count() == register.count(each => is_in_doubt(each, telescope, policy))
+}
