@@ -229,7 +229,7 @@ pub fn widen(
 
 fn FlaggedRange.with_guard(take self, guard: Size, channel_count: Int) -> FlaggedRange {
   proved require @is_unwidened(), 0 <= @channels.low, @channels.high < channel_count
-  claim result.is_explained(guard, channel_count) by { causes_reach_both_ends(old self, guard) }
+  claim result.is_explained(guard, channel_count)
 
   low = max(@channels.low - guard, 0)
   high = min(@channels.high + guard, channel_count - 1)

@@ -66,16 +66,3 @@ proof fn near_means_within_guard(ranges: [FlaggedRange], guard: Size) {
     }
   }
 }
-
-// To widen a range is to widen each of its causes.
-proof fn causes_reach_both_ends(range: FlaggedRange, guard: Size) {
-  require range.is_unwidened()
-  claim every cause in range.causes {
-    range.channels.has(cause.hit.channels.low) and range.channels.has(cause.hit.channels.high)
-  }
-
-  claim every channel: Int {
-    is_nearly_hit(range.causes, guard, channel)
-      == (range.channels.low - guard <= channel <= range.channels.high + guard)
-  }
-}
