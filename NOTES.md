@@ -41,13 +41,8 @@ Sites
 Frequencies
 - A frequency with a comma or an exponent is in doubt. Units ignore case, so mHz is megahertz.
 - Harmonic n has n times the bandwidth.
-- Harmonics are made at the transmitter, so the receiver's passband can stop them. To allow for those
-  that the receiver makes behind its filter, leave the passband out.
-- Complex (I/Q) sampling isn't covered.
 - The sample rate is an even number of hertz, and a channel is at least 1 Hz wide, though its width
   needn't be whole.
-- Centered channels end half a channel short of the band's far edge, and what lands past them flags
-  nothing.
 
 Power and levels, with a threshold
 - A power's unit may be in both its cell and its column if they agree. A blank power is unknown,
